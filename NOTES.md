@@ -1,0 +1,18 @@
+# Notes
+
+## Open questions
+- **Which files?** SPEC.md names none. We read Linux control groups, in both versions 1 and 2.
+- **What is a throttle ratio?** We take it to be periods throttled over periods run. Time throttled
+  is added up across processors, so over the time that passed it can be more than one. It's reported
+  as a delta, and not as a ratio.
+- **What is a group's identity?** We take it to be its folder's device and inode. If counters are
+  reset in the same folder, and all pass their old values before the next poll, the files don't show
+  it. That poll then gives a delta that's too small, though still in range.
+
+## Rules that must always hold
+1. No delta is ever negative, and each is exactly how much its counter grew.
+2. Every throttle ratio lies between zero and one.
+3. After a reset or a recreation, I get a new baseline and no delta.
+4. While a group just keeps counting, I get a delta, so no throttling is hidden from me.
+5. An unlimited quota is reported as unlimited, and nothing is ever divided by zero.
+6. The package reads only within the folder that I grant, and changes nothing.
