@@ -16,3 +16,8 @@
 4. While a group just keeps counting, I get a delta, so no throttling is hidden from me.
 5. An unlimited quota is reported as unlimited, and nothing is ever divided by zero.
 6. The package reads only within the folder that I grant, and changes nothing.
+
+## Other rules
+- If more periods were throttled than were run between two snapshots, the later one is a new baseline.
+- The ratio is 0 when no periods were run.
+- A change of quota or period doesn't start a new baseline.

@@ -1,0 +1,78 @@
+// Decides what two successive snapshots say about the time between them.
+
+part of cpustat
+
+pub type Change = baseline(BaselineReason) | delta(Delta)
+
+// Why a snapshot starts a new baseline, and so has no delta.
+pub type BaselineReason =
+  | recreated      // Another group has taken the name.
+  | counter_reset  // A counter went backward.
+  | inconsistent   // More periods were throttled than were run.
+
+// How much each counter grew between two snapshots of one group. The fields' types keep them from
+// being negative.
+pub type Delta {
+  pub readonly periods: Count,
+  pub readonly throttled_periods: Count,
+  pub readonly throttled_time: TimeSpent,
+}
+  claim @throttled_periods <= @periods
+
+pub Delta is Equal
+
+// Returns the share of periods in which the group was throttled. It's 0 if no periods were run, as
+// when the group is idle or has no quota.
+pub fn Delta.throttle_ratio(self) -> F64 uses nothing {
+  claim 0.0 <= result <= 1.0
+  claim if @periods > 0 { result == F64(@throttled_periods) / F64(@periods) }
+
+  // An alert never sees throttling where there was none, or none where there was some.
+  claim (result == 0.0) == (@throttled_periods == 0)
+  claim if @periods > 0 and @throttled_periods == @periods { result == 1.0 }
+
+  if @periods == 0 { 0.0 } else { F64(@throttled_periods) / F64(@periods) }
+}
+
+// Returns what happened between two snapshots that were read from the same folder.
+pub fn compare(earlier: Snapshot, later: Snapshot) -> Change uses nothing {
+  claim is_change_between(earlier, later, result)
+
+  if later.identity != earlier.identity { return :baseline(:recreated) }
+
+  periods = later.counters.periods - earlier.counters.periods
+  throttled_periods = later.counters.throttled_periods - earlier.counters.throttled_periods
+  throttled_time = later.counters.throttled_time - earlier.counters.throttled_time
+  if periods < 0 or throttled_periods < 0 or throttled_time < 0s {
+    return :baseline(:counter_reset)
+  }
+
+  // The kernel prints its counters without a lock, so a snapshot can catch a period that's only
+  // half counted. A reset can look the same, so neither snapshot is trusted to give a ratio.
+  if throttled_periods > periods { return :baseline(:inconsistent) }
+
+  :delta(Delta { periods, throttled_periods, throttled_time })
+}
+
+// Whether `change` is the right answer for these snapshots. Only one answer is.
+spec fn is_change_between(earlier: Snapshot, later: Snapshot, change: Change) -> Bool {
+  a = earlier.counters
+  b = later.counters
+  is_same_group = earlier.identity == later.identity
+  went_backward = b.periods < a.periods
+    or b.throttled_periods < a.throttled_periods
+    or b.throttled_time < a.throttled_time
+
+  is_possible = b.throttled_periods - a.throttled_periods <= b.periods - a.periods
+  match change {
+    :baseline(:recreated) => not is_same_group
+    :baseline(:counter_reset) => is_same_group and went_backward
+    :baseline(:inconsistent) => is_same_group and not went_backward and not is_possible
+    :delta(delta) => is_same_group
+      and not went_backward
+      and is_possible
+      and a.periods + delta.periods == b.periods
+      and a.throttled_periods + delta.throttled_periods == b.throttled_periods
+      and a.throttled_time.micros() + delta.throttled_time.micros() == b.throttled_time.micros()
+  }
+}
