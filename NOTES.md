@@ -21,3 +21,8 @@
 - If more periods were throttled than were run between two snapshots, the later one is a new baseline.
 - The ratio is 0 when no periods were run.
 - A change of quota or period doesn't start a new baseline.
+- Times are whole microseconds, so version 1's nanoseconds are rounded down.
+- The kernel prints a count of periods as a negative number once it passes 2^31. We read that as
+  unsigned, so deltas go on. When it wraps to 0, at 2^32, that's a reset.
+- Unknown lines in cpu.stat are skipped. A counter that's missing or repeated is malformed, and so is
+  a quota or a period of 0.
