@@ -26,3 +26,7 @@
   unsigned, so deltas go on. When it wraps to 0, at 2^32, that's a reset.
 - Unknown lines in cpu.stat are skipped. A counter that's missing or repeated is malformed, and so is
   a quota or a period of 0.
+- A folder with no quota files fails with `no_controller`, and isn't called unlimited. The top group
+  of version 2 is such a folder.
+- Once a poll has failed with `gone` or `no_controller`, the next snapshot is a new baseline. After any
+  other failure the baseline stays, and the next delta covers the gap.

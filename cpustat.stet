@@ -2,14 +2,22 @@
 
 pub module
 
+import grants
+import io
+
 // An agent watches many groups, and one odd file mustn't bring it down.
 must not panic
 
-part snapshots, deltas, parsing
+part snapshots, deltas, parsing, tracking
+
+// The only files that are ever read. An agent can grant just these, with grants.readable_files.
+pub const file_names: List<Text> = [stat_file, v2_limit_file, v1_quota_file, v1_period_file]
 
 pub type ReadError =
-  | no_controller  // The group has no quota setting, as when its cpu controller is off.
+  | gone           // The group doesn't exist, or was deleted while it was being read.
+  | no_controller  // The folder has no quota files, as when the group's cpu controller is off.
   | malformed(BadField)
+  | unreadable(io.Error)
 
 // A field that's missing, repeated, or not a value that the kernel writes.
 pub data BadField { file: Text, field: Text }
@@ -17,8 +25,57 @@ pub data BadField { file: Text, field: Text }
 pub ReadError is Shown {
   fn text(self) -> LogLine {
     match self {
-      :no_controller => "the group has no processor quota setting"
-      :malformed(bad) => "{bad.file} has no valid {bad.field}"
+      :gone => "the group doesn't exist"
+      :no_controller => "the folder has no processor quota files"
+      :malformed(bad) => "{bad.file}: bad or missing {bad.field}"
+      :unreadable(error) => "{error}"
+    }
+  }
+}
+
+// Reads the quota, period and counters of the group whose folder this is.
+pub fn read_snapshot(folder: grants.Readable) -> Snapshot fails ReadError uses files.read {
+  claim never uses files except [grants.Readable.read_text, grants.Readable.stat]
+  claim before grants.Readable.read_text(handle, name) {
+    identical(handle, folder) and file_names.has(name)
+  }
+
+  claim before grants.Readable.stat(handle, name) { identical(handle, folder) and name == "." }
+
+  // The group can be deleted or replaced between any two reads. Checking its identity afterward
+  // keeps two groups' files out of one snapshot, and finds the real cause of a failed read.
+  identity = read_identity(folder)
+  (limit, counters) = read_files(folder) catch error {
+    fail if read_identity(folder) == identity { error } else { ReadError.gone }
+  }
+
+  if read_identity(folder) != identity { fail :gone }
+  Snapshot { identity, limit, counters }
+}
+
+// The folder's time is no part of its identity, since that changes while a group lives.
+fn read_identity(folder: grants.Readable) -> Identity {
+  found = folder.stat(".") catch error { fail ReadError.unreadable(error) }
+  stat = found else fail ReadError.gone
+  Identity { device: stat.device, inode: stat.inode }
+}
+
+fn read_files(folder: grants.Readable) -> (Limit, Counters) {
+  (version, counters) = parse_stat(read_file(folder, stat_file))
+  limit = match version {
+    :v1 => parse_v1_limit(read_file(folder, v1_quota_file), read_file(folder, v1_period_file))
+    :v2 => parse_v2_limit(read_file(folder, v2_limit_file))
+  }
+
+  (limit, counters)
+}
+
+fn read_file(folder: grants.Readable, name: Str) -> Text {
+  folder.read_text(name) catch error {
+    fail if error.reason is :missing {
+      ReadError.no_controller
+    } else {
+      ReadError.unreadable(error)
     }
   }
 }

@@ -6,8 +6,9 @@ pub type Change = baseline(BaselineReason) | delta(Delta)
 
 // Why a snapshot starts a new baseline, and so has no delta.
 pub type BaselineReason =
+  | first          // There's no earlier snapshot.
   | recreated      // Another group has taken the name.
-  | counter_reset  // A counter went backward.
+  | counter_reset  // A counter went backward, or the group lost its counters for a while.
   | inconsistent   // More periods were throttled than were run.
 
 // How much each counter grew between two snapshots of one group. The fields' types keep them from
@@ -65,6 +66,7 @@ spec fn is_change_between(earlier: Snapshot, later: Snapshot, change: Change) ->
 
   is_possible = b.throttled_periods - a.throttled_periods <= b.periods - a.periods
   match change {
+    :baseline(:first) => false
     :baseline(:recreated) => not is_same_group
     :baseline(:counter_reset) => is_same_group and went_backward
     :baseline(:inconsistent) => is_same_group and not went_backward and not is_possible

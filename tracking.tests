@@ -1,0 +1,71 @@
+import system { Disk, FakeDisk, Fs }
+
+with Fs, Disk = FakeDisk.new()
+
+fn write_group(periods: Int) {
+  Fs.write_file("group/cpu.max", "50000 100000\n")
+  Fs.write_file("group/cpu.stat", "nr_periods {periods}\nnr_throttled 0\nthrottled_usec 0\n")
+}
+
+fn Tracker.next_change(edit self) -> Change { @poll(grants.readable("group")).change }
+
+// Returns a tracker whose baseline is a group that has run 100 periods.
+fn started_tracker() -> Tracker {
+  var tracker = Tracker.new()
+  write_group(100)
+  expect tracker.next_change() == :baseline(:first)
+  tracker
+}
+
+test "each delta is since the poll before" {
+  var tracker = started_tracker()
+  write_group(130)
+  expect tracker.next_change() is :delta(Delta { periods: 30, .. })
+  write_group(135)
+  expect tracker.next_change() is :delta(Delta { periods: 5, .. })
+}
+
+test "the snapshot after a reset is the baseline for the next delta" {
+  var tracker = started_tracker()
+  write_group(4)
+  expect tracker.next_change() == :baseline(:counter_reset)
+  write_group(10)
+  expect tracker.next_change() is :delta(Delta { periods: 6, .. })
+}
+
+test "a group that was seen to be gone is new, even with its old inode and higher counters" {
+  var tracker = started_tracker()
+  Fs.stat_path.answer_next(:failed(:missing))
+  expect tracker.next_change() fails :gone
+  write_group(500)
+  expect tracker.next_change() == :baseline(:recreated)
+  expect tracker.next_change() is :delta(_)
+}
+
+test "a group whose controller was seen to be off has new counters, even if they're higher" {
+  var tracker = started_tracker()
+  Fs.write_file("group/cpu.stat", "usage_usec 7\n")
+  expect tracker.next_change() fails :no_controller
+  write_group(500)
+  expect tracker.next_change() == :baseline(:counter_reset)
+  expect tracker.next_change() is :delta(_)
+}
+
+test "a poll that can't read the files keeps the baseline, so the next delta covers the gap" {
+  var tracker = started_tracker()
+  Fs.write_file("group/cpu.stat", "nonsense")
+  expect tracker.next_change() fails :malformed(_)
+  write_group(120)
+  Fs.denied.push("group/cpu.stat")
+  expect tracker.next_change() fails :unreadable(_)
+  Fs.denied.clear()
+  write_group(150)
+  expect tracker.next_change() is :delta(Delta { periods: 50, .. })
+}
+
+test "a group that appears late starts with a first baseline" {
+  var tracker = Tracker.new()
+  expect tracker.next_change() fails :gone
+  write_group(3)
+  expect tracker.next_change() == :baseline(:first)
+}
