@@ -1,0 +1,108 @@
+// Fake group folders, for testing an agent's alerts. They're real files on a fake disk, so the
+// agent opens them by their usual paths and needs no changes.
+//
+//     test "a starved build raises an alert" with cpustat {
+//       var group = cpustat.FakeGroup.create("/sys/fs/cgroup/build")
+//       …
+//       group.run(periods: 10, throttled_periods: 9, throttled_time: 450ms)
+//     }
+
+import system { Disk, FakeDisk, Fs }
+
+// A test that needs more of the disk's ports can provide a FakeDisk of its own instead.
+with Fs, Disk = replaceable(FakeDisk.new())
+
+const no_counts = Counters { periods: 0, throttled_periods: 0, throttled_time: 0s }
+
+// Plays the kernel's part for one group. Each method updates the group's files.
+pub type FakeGroup {
+  pub readonly path: Text,
+  version: Version,
+  limit: Limit,
+  counters: Counters = no_counts,
+  exists: Bool = false,
+}
+
+// Creates the folder of a group that hasn't run yet. Create a parent before its children.
+pub fn FakeGroup.create(
+  path: Str,
+  limit: Limit = Limit { quota: :limited(50ms), period: 100ms },
+  version: Version = :v2,
+) -> FakeGroup {
+  var group = FakeGroup { path: path.trim_suffix("/"), version, limit }
+  group.recreate()
+  group
+}
+
+// Adds to the group's counters.
+pub fn FakeGroup.run(
+  edit self,
+  periods: Count,
+  throttled_periods: Count = 0,
+  throttled_time: TimeSpent = 0s,
+) {
+  @counters.periods += periods
+  @counters.throttled_periods += throttled_periods
+  @counters.throttled_time += throttled_time
+  @write_files()
+}
+
+pub fn FakeGroup.set_limit(edit self, limit: Limit) {
+  @limit = limit
+  @write_files()
+}
+
+// Sets the counters to zero, and keeps the group's identity.
+pub fn FakeGroup.reset_counters(edit self) {
+  @counters = no_counts
+  @write_files()
+}
+
+// Removes the folder and all that's in it. Only `recreate` brings it back.
+pub fn FakeGroup.delete(edit self) {
+  Fs.files.retain((name, _) => not name.starts_with("{@path}/"))
+  Fs.folders.retain((name, _) => name != @path and not name.starts_with("{@path}/"))
+  @exists = false
+}
+
+// Replaces the group with a new one that has the same name and limit, and hasn't run yet.
+pub fn FakeGroup.recreate(edit self) {
+  @delete()
+  @exists = true
+  @reset_counters()
+
+  // The fake disk reuses inodes, which the kernel doesn't for groups. A mount has a new device
+  // number, so it gives the folder a new identity.
+  Fs.mount(@path)
+}
+
+// The names and formats are written out here, so that the package's tests check its parser against
+// them.
+fn FakeGroup.write_files(self) {
+  require @exists
+
+  period = @limit.period.micros()
+  time = @counters.throttled_time.micros()
+  counts = "nr_periods {@counters.periods}\nnr_throttled {@counters.throttled_periods}\n"
+  match @version {
+    :v1 => {
+      @write("cpu.cfs_quota_us", "{@quota_text(unlimited_word: "-1")}\n")
+      @write("cpu.cfs_period_us", "{period}\n")
+      @write("cpu.stat", "{counts}throttled_time {i128(time) * 1000}\nnr_bursts 0\nburst_time 0\n")
+    }
+    :v2 => {
+      usage = "usage_usec 0\nuser_usec 0\nsystem_usec 0\n"
+      @write("cpu.max", "{@quota_text(unlimited_word: "max")} {period}\n")
+      @write("cpu.stat", "{usage}{counts}throttled_usec {time}\nnr_bursts 0\nburst_usec 0\n")
+    }
+  }
+}
+
+fn FakeGroup.quota_text(self, unlimited_word: Str) -> Text {
+  match @limit.quota {
+    :unlimited => unlimited_word
+    :limited(quota) => "{quota.micros()}"
+  }
+}
+
+fn FakeGroup.write(self, name: Str, text: Str) { Fs.write_file("{@path}/{name}", text) }

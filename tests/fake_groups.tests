@@ -1,0 +1,117 @@
+// Uses the package and its fake groups as an agent's tests would.
+
+import cpustat { Change, Delta, FakeGroup, Limit, Tracker, Version }
+import grants
+
+with cpustat
+
+const unlimited = Limit { quota: :unlimited, period: 100ms }
+
+fn poll_build(edit tracker: Tracker) -> cpustat.Report {
+  tracker.poll(grants.readable("/sys/fs/cgroup/build"))
+}
+
+test "a fake group's throttling shows in the next report" {
+  var group = FakeGroup.create("/sys/fs/cgroup/build", version: each(Version.all))
+  var tracker = Tracker.new()
+  expect poll_build(edit tracker).change == :baseline(:first)
+
+  group.run(periods: 10, throttled_periods: 9, throttled_time: 450ms)
+  report = poll_build(edit tracker)
+  expect report.snapshot.limit.processors() == 0.5
+  expect report.change is :delta(delta)
+    and delta.throttle_ratio() == 0.9
+    and delta.throttled_time == 450ms
+}
+
+test "an unlimited group is reported as unlimited, with a ratio of 0" {
+  _ = FakeGroup.create("/sys/fs/cgroup/build", unlimited, each(Version.all))
+  var tracker = Tracker.new()
+  _ = poll_build(edit tracker)
+  report = poll_build(edit tracker)
+  expect report.snapshot.limit == unlimited
+  expect report.change is :delta(delta) and delta.throttle_ratio() == 0.0
+}
+
+test "a recreated group is noticed even if its counters have passed the old ones" {
+  var group = FakeGroup.create("/sys/fs/cgroup/build"), tracker = Tracker.new()
+  group.run(periods: 10)
+  _ = poll_build(edit tracker)
+  group.recreate()
+  group.run(periods: 50)
+  expect poll_build(edit tracker).change == :baseline(:recreated)
+}
+
+test "a group isn't disturbed by its neighbors or its children" {
+  _ = FakeGroup.create("/sys/fs/cgroup/build")
+  var tracker = Tracker.new()
+  _ = poll_build(edit tracker)
+  var other = FakeGroup.create(each("/sys/fs/cgroup/bui", "/sys/fs/cgroup/build/step"))
+  other.run(periods: 5)
+  other.recreate()
+  expect poll_build(edit tracker).change is :delta(Delta { periods: 0, .. })
+}
+
+type Step =
+  | run(u8, u8, u8)  // free periods, throttled periods, and milliseconds throttled
+  | set_limit(Limit)
+  | reset
+  | delete
+  | recreate
+  | poll
+
+// The model adds up what has happened since the last report, where the package subtracts totals.
+test "the reports agree with what happened to the group" (version: Version, steps: List<Step>) {
+  var group = FakeGroup.create("/sys/fs/cgroup/build", unlimited, version), tracker = Tracker.new()
+  var limit = unlimited, exists = true, has_run = false
+  var baseline: cpustat.BaselineReason? = :first, growth = (0, 0, 0s)
+  for step in steps + [:poll] {
+    match step {
+      :run(free, throttled, ms) => if exists {
+        periods = Int(free) + throttled + 1
+        group.run(periods, throttled, Duration.from_ms(ms))
+        growth = (growth.0 + periods, growth.1 + throttled, growth.2 + Duration.from_ms(ms))
+        has_run = true
+      }
+      :set_limit(new_limit) => if exists {
+        group.set_limit(new_limit)
+        limit = new_limit
+      }
+      // The files only show a reset until the counters catch up, so this polls on both sides of it.
+      :reset => if exists {
+        _ = poll_build(edit tracker)
+        group.reset_counters()
+        expect (poll_build(edit tracker).change == :baseline(:counter_reset)) == has_run
+        baseline = none
+        growth = (0, 0, 0s)
+        has_run = false
+      }
+      :delete => {
+        group.delete()
+        exists = false
+      }
+      :recreate => {
+        group.recreate()
+        exists = true
+        has_run = false
+        baseline = baseline else :recreated
+      }
+      :poll => if exists {
+        report = poll_build(edit tracker)
+        expect report.snapshot.limit == limit
+        match report.change {
+          :baseline(reason) => expect baseline == reason
+          :delta(delta) => {
+            expect baseline is none
+            expect (delta.periods, delta.throttled_periods, delta.throttled_time) == growth
+          }
+        }
+
+        baseline = none
+        growth = (0, 0, 0s)
+      } else {
+        expect poll_build(edit tracker) fails :gone
+      }
+    }
+  }
+}
