@@ -5,7 +5,7 @@ import file_details
 import grants
 import io
 
-type CheckFailed { rule: Text }
+data CheckFailed { rule: Text }
 
 fn check(holds: Bool, rule: Str) {
   if not holds { fail CheckFailed { rule } }
