@@ -15,6 +15,7 @@ import grants
 import ops/cpustat
 
 // Keep one tracker for each group, made by cpustat.Tracker.new(), and call this on a timer.
+// It fails with a cpustat.ReadError if the group can't be read, as when it has been deleted.
 fn is_starved(edit tracker: cpustat.Tracker) -> Bool {
   report = tracker.poll(grants.readable("/sys/fs/cgroup/build"))
   match report.change {
@@ -74,4 +75,4 @@ test "a starved build raises an alert, and a recreated one doesn't" with cpustat
 - The fake groups. Like the other tests, they follow the kernel's formats, but no test makes a real
   control group.
 
-The files can't show every reset, and NOTES.md says which one is missed.
+The files can't show every reset, and NOTES.md says which are missed.
