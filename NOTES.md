@@ -31,3 +31,5 @@
   of version 2 is such a folder.
 - Once a poll has failed with `gone` or `no_controller`, the next snapshot is a new baseline. After any
   other failure the baseline stays, and the next delta covers the gap.
+- That baseline's reason is `first` if no poll has succeeded yet, `recreated` if the group was gone or
+  has a new identity, and otherwise `counter_reset`.

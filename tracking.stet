@@ -24,7 +24,9 @@ pub fn Tracker.new() -> Tracker uses nothing {
 pub fn Tracker.poll(edit self, folder: grants.Readable) -> Report fails ReadError uses files.read {
   claim never uses files except [read_snapshot]
   claim before read_snapshot(handle) { identical(handle, folder) }
+  claim read_snapshot.calls.size == 1
   claim succeeds == (read_snapshot returned _)
+  claim if fails error { read_snapshot failed error }
 
   claim if succeeds {
     last read_snapshot returned snapshot
@@ -35,6 +37,13 @@ pub fn Tracker.poll(edit self, folder: grants.Readable) -> Report fails ReadErro
     @previous == old @previous
       and @was_gone == (old @was_gone or read_snapshot failed :gone)
       and @lost_controller == (old @lost_controller or read_snapshot failed :no_controller)
+  }
+
+  // An agent never gets a delta that spans two groups, or a break that a poll has seen.
+  claim if succeeds and result.change is :delta(_) {
+    old @previous is some(earlier)
+      and earlier.identity == result.snapshot.identity
+      and not (old @was_gone or old @lost_controller)
   }
 
   snapshot = read_snapshot(folder) catch error {
@@ -53,9 +62,15 @@ pub fn Tracker.poll(edit self, folder: grants.Readable) -> Report fails ReadErro
 }
 
 fn Tracker.change_to(self, snapshot: Snapshot) -> Change {
-  claim if @previous is none or @was_gone or @lost_controller { result is :baseline(_) }
-  claim if @previous is some(earlier) and not @was_gone and not @lost_controller {
-    is_change_between(earlier, snapshot, result)
+  claim match @previous {
+    none => result == :baseline(:first)
+    some(earlier) => if @was_gone or snapshot.identity != earlier.identity {
+      result == :baseline(:recreated)
+    } else if @lost_controller {
+      result == :baseline(:counter_reset)
+    } else {
+      is_change_between(earlier, snapshot, result)
+    }
   }
 
   previous = @previous else return :baseline(:first)

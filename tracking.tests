@@ -51,6 +51,58 @@ test "a group whose controller was seen to be off has new counters, even if they
   expect tracker.next_change() is :delta(_)
 }
 
+test "a group that lost its controller and was then replaced is a new group" {
+  var tracker = started_tracker()
+  Fs.write_file("group/cpu.stat", "usage_usec 7\n")
+  expect tracker.next_change() fails :no_controller
+  write_group(each(4, 500))
+  Fs.mount("group")  // This gives the folder a new identity.
+  expect tracker.next_change() == :baseline(:recreated)
+  expect tracker.next_change() is :delta(_)
+}
+
+type Failure = gone | no_controller | malformed | unreadable
+
+// Has one poll fail in that way, and leaves the folder with its identity.
+fn Tracker.fail_poll(edit self, failure: Failure) {
+  write_group(100)
+  match failure {
+    :gone => {
+      Fs.stat_path.answer_next(:failed(:missing))
+      expect @next_change() fails :gone
+    }
+    :no_controller => {
+      _ = Fs.files.swap_remove("group/cpu.stat")
+      expect @next_change() fails :no_controller
+    }
+    :malformed => {
+      Fs.write_file("group/cpu.max", "nonsense")
+      expect @next_change() fails :malformed(_)
+    }
+    :unreadable => {
+      Fs.stat_path.answer_next(:failed(:denied))
+      expect @next_change() fails :unreadable(_)
+    }
+  }
+}
+
+test "after two failed polls, in either order, the larger break gives the reason" {
+  var tracker = started_tracker()
+  failures = [each(Failure.all), each(Failure.all)]
+  for failure in failures { tracker.fail_poll(failure) }
+  write_group(500)
+  change = tracker.next_change()
+  if failures.has(:gone) {
+    expect change == :baseline(:recreated)
+  } else if failures.has(:no_controller) {
+    expect change == :baseline(:counter_reset)
+  } else {
+    expect change is :delta(Delta { periods: 400, .. })
+  }
+
+  expect tracker.next_change() is :delta(Delta { periods: 0, .. })
+}
+
 test "a poll that can't read the files keeps the baseline, so the next delta covers the gap" {
   var tracker = started_tracker()
   Fs.write_file("group/cpu.stat", "nonsense")
@@ -66,6 +118,13 @@ test "a poll that can't read the files keeps the baseline, so the next delta cov
 test "a group that appears late starts with a first baseline" {
   var tracker = Tracker.new()
   expect tracker.next_change() fails :gone
+  write_group(3)
+  expect tracker.next_change() == :baseline(:first)
+}
+
+test "the first snapshot is the first, whatever failed before it" {
+  var tracker = Tracker.new()
+  tracker.fail_poll(each(Failure.all))
   write_group(3)
   expect tracker.next_change() == :baseline(:first)
 }
