@@ -56,6 +56,9 @@ fn parse_time_spent(word: Str, version: Version) -> TimeSpent? {
 
 // Parses cpu.max, such as "50000 100000" or "max 100000".
 fn parse_v2_limit(text: Str) -> Limit {
+  claim succeeds == is_v2_limit(text)
+  claim if succeeds { states_v2_limit(text, result) } else { fails :malformed(_) }
+
   (quota, period) = text.trim().cut(' ')
   Limit {
     quota: parse_quota(quota, unlimited_word: "max") else fail malformed(v2_limit_file, "quota"),
@@ -65,6 +68,9 @@ fn parse_v2_limit(text: Str) -> Limit {
 
 // Parses cpu.cfs_quota_us and cpu.cfs_period_us, which each hold one number.
 fn parse_v1_limit(quota: Str, period: Str) -> Limit {
+  claim succeeds == is_v1_limit(quota, period)
+  claim if succeeds { states_v1_limit(quota, period, result) } else { fails :malformed(_) }
+
   Limit {
     quota: parse_quota(quota, unlimited_word: "-1") else fail malformed(v1_quota_file, "quota"),
     period: parse_setting(period) else fail malformed(v1_period_file, "period"),

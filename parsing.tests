@@ -89,6 +89,17 @@ test "each version has its own word for unlimited" {
   expect parse_v1_limit("max\n", "100000\n") fails :malformed(_)
 }
 
+test "any limit reads back, in either version" (limit: Limit) {
+  period = limit.period.micros()
+  (v1_quota, v2_quota) = match limit.quota {
+    :unlimited => ("-1", "max")
+    :limited(quota) => ("{quota.micros()}", "{quota.micros()}")
+  }
+
+  expect parse_v1_limit("{v1_quota}\n", "{period}\n") == limit
+  expect parse_v2_limit("{v2_quota} {period}\n") == limit
+}
+
 test "a bad quota or period is refused by name" {
   bad = each("0", "-2", "half", "9223372036854775807")
   expect parse_v2_limit("{bad} 100000") fails :malformed(BadField {
