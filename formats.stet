@@ -43,3 +43,59 @@ spec fn is_v1_limit(quota: [u8], period: [u8]) -> Bool {
 spec fn states_v1_limit(quota: [u8], period: [u8], limit: Limit) -> Bool {
   states_quota(quota, "-1", limit.quota) and stated_micros(period) == limit.period.micros()
 }
+
+// The lines of cpu.stat whose first word is `key`.
+spec fn lines_for(stat: Str, key: [u8]) -> [Str] {
+  stat.lines().filter(line => line.word_list().first() == key)
+}
+
+// The word after `key`, or none unless the key has exactly one line, with exactly one value.
+spec fn stated_word(stat: Str, key: [u8]) -> [u8]? {
+  [line] = lines_for(stat, key) else return none
+  [_, word] = line.word_list() else return none
+  word
+}
+
+// A negative count is a 32-bit one that has passed 2^31.
+spec fn count_in(word: [u8]) -> Int? {
+  number = try parsed_int(word)
+  if not (-(1 << 31) <= number < 1 << 63) { return none }
+  if number < 0 { number + (1 << 32) } else { number }
+}
+
+// Time throttled is an unsigned 64-bit number, of nanoseconds in version 1.
+spec fn micros_in(word: [u8], is_v1: Bool) -> Int? {
+  if word.size == 0 or not every c in word { digit_of(c) < 10 } { return none }
+  number = value_of_digits(word, 10)
+  micros = if is_v1 { number / 1000 } else { number }
+  if number < 1 << 64 and micros <= longest_time() { micros } else { none }
+}
+
+spec fn is_v1_stat(stat: Str) -> Bool { lines_for(stat, "throttled_time").size > 0 }
+
+spec fn stated_count(stat: Str, key: [u8]) -> Int? { count_in(try stated_word(stat, key)) }
+
+spec fn stated_throttled_micros(stat: Str) -> Int? {
+  if is_v1_stat(stat) {
+    micros_in(try stated_word(stat, "throttled_time"), is_v1: true)
+  } else {
+    micros_in(try stated_word(stat, "throttled_usec"), is_v1: false)
+  }
+}
+
+// Whether this is the cpu.stat of a version 2 group whose cpu controller is off.
+spec fn has_only_usage(stat: Str) -> Bool {
+  lines_for(stat, "usage_usec").size > 0 and lines_for(stat, "nr_periods").size == 0
+}
+
+spec fn has_counters(stat: Str) -> Bool {
+  stated_count(stat, "nr_periods") is not none
+    and stated_count(stat, "nr_throttled") is not none
+    and stated_throttled_micros(stat) is not none
+}
+
+spec fn states_counters(stat: Str, counters: Counters) -> Bool {
+  stated_count(stat, "nr_periods") == counters.periods
+    and stated_count(stat, "nr_throttled") == counters.throttled_periods
+    and stated_throttled_micros(stat) == counters.throttled_time.micros()
+}

@@ -16,6 +16,15 @@ pub table Version | time_key: Str    | time_units_per_us: u64 {
 // Parses cpu.stat, which also shows the version. It skips the lines that it doesn't need, since
 // each kernel has different ones.
 fn parse_stat(text: Str) -> (Version, Counters) {
+  claim succeeds == has_counters(text)
+  claim if succeeds {
+    (result.0 == :v1) == is_v1_stat(text) and states_counters(text, result.1)
+  } else if has_only_usage(text) {
+    fails :no_controller
+  } else {
+    fails :malformed(_)
+  }
+
   // In version 2, a group without the cpu controller still has this file, but only for its usage.
   if has_key(text, "usage_usec") and not has_key(text, "nr_periods") {
     fail ReadError.no_controller
@@ -31,10 +40,20 @@ fn parse_stat(text: Str) -> (Version, Counters) {
   (version, counters)
 }
 
-fn has_key(text: Str, key: Str) -> Bool { text.lines().any(line => line.words().first() == key) }
+fn has_key(text: Str, key: Str) -> Bool {
+  claim result == (lines_for(text, key).size > 0)
+
+  text.lines().any(line => line.words().first() == key)
+}
 
 // A key has to appear exactly once, since a guess at its value could raise or hide an alert.
 fn stat_value<T: Owned>(text: Str, key: Str, parse: fn(Str) -> T?) -> T {
+  claim if stated_word(text, key) is some(word) and parse(word) is some(value) {
+    succeeds and identical(result, value)
+  } else {
+    fails :malformed(_)
+  }
+
   lines = text.lines().filter(line => line.words().first() == key)
   [line] = lines else fail malformed(stat_file, key)
   [_, value] = line.words().list() else fail malformed(stat_file, key)
@@ -45,11 +64,15 @@ fn stat_value<T: Owned>(text: Str, key: Str, parse: fn(Str) -> T?) -> T {
 // periods, which can be just 25 days. Reading it as unsigned lets it go on growing until it wraps
 // to 0.
 fn parse_count(word: Str) -> Count? {
+  claim result == count_in(word)
+
   number = try word.to_int()
   if number >= 0 { number } else { Int(u32.wrap(try i32.of(number))) }
 }
 
 fn parse_time_spent(word: Str, version: Version) -> TimeSpent? {
+  claim result?.micros() == micros_in(word, is_v1: version == :v1)
+
   micros = try Int.of((try word.to_u64()) / version.time_units_per_us)
   TimeSpent.of(try Duration.checked_from_micros(micros))
 }

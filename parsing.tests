@@ -58,6 +58,18 @@ test "a counter that's missing, repeated or not a number is refused by name" {
   })
 }
 
+test "each counter of either version has to appear exactly once" {
+  keys = ["nr_periods", "nr_throttled", each("throttled_time", "throttled_usec")]
+  at = each(0..3)
+  var lines = keys.map(key => "{key} 1\n")
+  lines[at] = lines[at].repeat(each(0, 2))
+
+  // With no time at all, nothing shows the version, and it's taken to be 2.
+  field = if at == 2 and lines[at].is_empty() { "throttled_usec" } else { keys[at] }
+  expect parse_stat(lines.join("")) fails :malformed(BadField { file: "cpu.stat", field: named })
+    and named == field
+}
+
 expect parse_stat("") fails :malformed(BadField { file: "cpu.stat", field: "nr_periods" })
 
 test parse_count {
