@@ -8,7 +8,7 @@ import io
 // An agent watches many groups, and one odd file mustn't bring it down.
 must not panic
 
-part snapshots, deltas, formats, parsing, tracking
+part snapshots, deltas, formats, parsing, reads, tracking
 
 // The only files that are ever read. An agent can grant just these, with grants.readable_files.
 pub const file_names: List<Text> = [stat_file, v2_limit_file, v1_quota_file, v1_period_file]
@@ -41,6 +41,18 @@ pub fn read_snapshot(folder: grants.Readable) -> Snapshot fails ReadError uses f
   }
 
   claim before grants.Readable.stat(handle, name) { identical(handle, folder) and name == "." }
+
+  // The snapshot is what the group's files said, and they all belonged to the group that it names.
+  claim if succeeds { files_state(result) and every_look_found(result.identity) }
+
+  // Each file is read once, and the folder is looked at both before and after.
+  claim before grants.Readable.read_text(_, name) {
+    grants.Readable.stat returned _ and grants.Readable.read_text(name: name) never called
+  }
+
+  claim if succeeds {
+    after grants.Readable.read_text returned _ { grants.Readable.stat returned _ }
+  }
 
   // The group can be deleted or replaced between any two reads. Checking its identity afterward
   // keeps two groups' files out of one snapshot, and finds the real cause of a failed read.

@@ -24,6 +24,30 @@ test "a folder of either version gives its limit and counters" {
   expect snapshot.counters == Counters { periods: 9, throttled_periods: 3, throttled_time: 80us }
 }
 
+test "an unlimited quota is read as unlimited, whatever its period" {
+  period = each(1000, 50_000, 100_000, 1_000_000)
+  if each(true, false) {
+    write_v1_files()
+    Fs.write_file("group/cpu.cfs_quota_us", "-1\n")
+    Fs.write_file("group/cpu.cfs_period_us", "{period}\n")
+  } else {
+    write_v2_files()
+    Fs.write_file("group/cpu.max", "max {period}\n")
+  }
+
+  expect read_group().limit == Limit { quota: :unlimited, period: period * 1us }
+}
+
+test "a group's identity is its folder's device and inode" (device: Int, inode: Int) {
+  write_v2_files()
+  stat = grants.readable("group").stat(".") else panic("the folder was just written")
+  for _ in 0..2 {
+    Fs.stat_path.answer_next(:ok(io.Stat { ..stat, device, inode }))
+  }
+
+  expect read_group().identity == Identity { device, inode }
+}
+
 test "a folder that doesn't exist is gone" { expect read_group() fails :gone }
 
 test "a missing quota file isn't taken for an unlimited quota" {

@@ -7,6 +7,9 @@ with cpustat
 
 const unlimited = Limit { quota: :unlimited, period: 100ms }
 
+// The kernel counts time throttled in 64 bits of nanoseconds.
+type KernelTime = Duration where 0s <= it and it.micros() <= 18_446_744_073_709_551
+
 fn poll_build(edit tracker: Tracker) -> cpustat.Report {
   tracker.poll(grants.readable("/sys/fs/cgroup/build"))
 }
@@ -31,6 +34,20 @@ test "an unlimited group is reported as unlimited, with a ratio of 0" {
   report = poll_build(edit tracker)
   expect report.snapshot.limit == unlimited
   expect report.change is :delta(delta) and delta.throttle_ratio() == 0.0
+}
+
+test "a snapshot has whatever limit and counters the group has" (
+  version: Version,
+  limit: Limit,
+  periods: cpustat.Count,
+  throttled_periods: cpustat.Count,
+  throttled_time: KernelTime,
+) {
+  var group = FakeGroup.create("/sys/fs/cgroup/build", limit, version)
+  group.run(periods, throttled_periods, throttled_time)
+  snapshot = cpustat.read_snapshot(grants.readable("/sys/fs/cgroup/build"))
+  expect snapshot.limit == limit
+  expect snapshot.counters == cpustat.Counters { periods, throttled_periods, throttled_time }
 }
 
 test "a recreated group is noticed even if its counters have passed the old ones" {
