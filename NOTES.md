@@ -28,7 +28,9 @@
 - Unknown lines in cpu.stat are skipped. A counter that's missing or repeated is malformed, and so is
   a quota or a period of 0.
 - A folder with no quota files fails with `no_controller`, and isn't called unlimited. The top group
-  of version 2 is such a folder.
+  of version 2 is such a folder. So is one that lacks cpu.stat, or any other file of its version.
+- A read stops at its first failure, and reads cpu.stat first. It reports that failure, unless the
+  group turns out to be `gone`.
 - Once a poll has failed with `gone` or `no_controller`, the next snapshot is a new baseline. After any
   other failure the baseline stays, and the next delta covers the gap.
 - That baseline's reason is `first` if no poll has succeeded yet, `recreated` if the group was gone or

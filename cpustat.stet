@@ -54,11 +54,22 @@ pub fn read_snapshot(folder: grants.Readable) -> Snapshot fails ReadError uses f
     after grants.Readable.read_text returned _ { grants.Readable.stat returned _ }
   }
 
+  // Every failure has its cause, so a sound group is always read.
+  claim (fails :gone) == was_seen_to_go()
+  claim if fails :no_controller { was_seen_without_controller() }
+  claim if fails :malformed(_) { was_bad_text_read() }
+  claim if fails :unreadable(error) { was_refused(error) }
+
+  // A sign that the counters were lost is never passed off as a failure that keeps the baseline.
+  claim if was_seen_without_controller() { fails :no_controller or fails :gone }
+
   // The group can be deleted or replaced between any two reads. Checking its identity afterward
   // keeps two groups' files out of one snapshot, and finds the real cause of a failed read.
   identity = read_identity(folder)
   (limit, counters) = read_files(folder) catch error {
-    fail if read_identity(folder) == identity { error } else { ReadError.gone }
+    // If this look fails too, the first failure stands, since it may show that counters were lost.
+    later = read_identity(folder) catch :unreadable(_) { fail error }
+    fail if later == identity { error } else { ReadError.gone }
   }
 
   if read_identity(folder) != identity { fail :gone }

@@ -37,3 +37,33 @@ spec fn every_look_found(identity: Identity) -> Bool {
     found is some(stat) and stat.device == identity.device and stat.inode == identity.inode
   }
 }
+
+// Whether the folder was missing, or had two different identities.
+spec fn was_seen_to_go() -> Bool {
+  any grants.Readable.stat returned found {
+    any grants.Readable.stat returned other {
+      not (found is some(a) and other is some(b) and a.device == b.device and a.inode == b.inode)
+    }
+  }
+}
+
+// Whether a file was missing, or cpu.stat had only the group's usage.
+spec fn was_seen_without_controller() -> Bool {
+  (any grants.Readable.read_text failed error { error.reason is :missing })
+    or any grants.Readable.read_text(_, name) returned text {
+      name == "cpu.stat" and has_only_usage(text)
+    }
+}
+
+spec fn was_bad_text_read() -> Bool {
+  any grants.Readable.read_text(_, name) returned text {
+    (name == "cpu.stat" and not has_counters(text))
+      or (name == "cpu.max" and not is_v2_limit(text))
+      or (name == "cpu.cfs_quota_us" and not is_quota(text, "-1"))
+      or (name == "cpu.cfs_period_us" and stated_micros(text) is none)
+  }
+}
+
+spec fn was_refused(error: io.Error) -> Bool {
+  grants.Readable.stat failed error or grants.Readable.read_text failed error
+}

@@ -61,6 +61,17 @@ test "a group that lost its controller and was then replaced is a new group" {
   expect tracker.next_change() is :delta(_)
 }
 
+test "a lost controller isn't forgotten because the folder then can't be looked at" {
+  var tracker = started_tracker()
+  Fs.write_file("group/cpu.stat", "usage_usec 7\n")
+  stat = grants.readable("group").stat(".") else panic("the folder was just written")
+  Fs.stat_path.answer_next(:ok(stat))
+  Fs.stat_path.answer_next(:failed(:other))
+  expect tracker.next_change() fails :no_controller
+  write_group(500)
+  expect tracker.next_change() == :baseline(:counter_reset)
+}
+
 type Failure = gone | no_controller | malformed | unreadable
 
 // Has one poll fail in that way, and leaves the folder with its identity.
