@@ -45,9 +45,11 @@ pub fn read_snapshot(folder: grants.Readable) -> Snapshot fails ReadError uses f
   // The snapshot is what the group's files said, and they all belonged to the group that it names.
   claim if succeeds { files_state(result) and every_look_found(result.identity) }
 
-  // Each file is read once, and the folder is looked at both before and after.
+  // Only its version's files are read, once each, and the folder is looked at before and after.
   claim before grants.Readable.read_text(_, name) {
-    grants.Readable.stat returned _ and grants.Readable.read_text(name: name) never called
+    is_needed(name)
+      and grants.Readable.read_text(name: name) never called
+      and grants.Readable.stat returned _
   }
 
   claim if succeeds {

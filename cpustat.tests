@@ -56,6 +56,35 @@ test "a missing quota file isn't taken for an unlimited quota" {
   expect read_group() fails :no_controller
 }
 
+// Writes a folder of either version, and returns the name of any one of its files.
+fn each_file_of_a_group() -> Text {
+  if each(true, false) {
+    write_v1_files()
+    each("cpu.stat", "cpu.cfs_quota_us", "cpu.cfs_period_us")
+  } else {
+    write_v2_files()
+    each("cpu.stat", "cpu.max")
+  }
+}
+
+test "a folder that lacks any one of its files has no controller" {
+  name = each_file_of_a_group()
+  _ = Fs.files.swap_remove("group/{name}")
+  expect read_group() fails :no_controller
+}
+
+test "any one file that's denied is unreadable, and isn't taken to be missing" {
+  name = each_file_of_a_group()
+  Fs.denied.push("group/{name}")
+  expect read_group() fails :unreadable(io.Error { path, reason: :denied, .. }) and path == name
+}
+
+test "any one file that's empty is malformed, and is named" {
+  name = each_file_of_a_group()
+  Fs.write_file("group/{name}", "")
+  expect read_group() fails :malformed(bad) and bad.file == name
+}
+
 test "a file that can't be read is reported with its name and the reason" {
   write_v2_files()
   Fs.denied.push("group/cpu.max")

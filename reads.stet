@@ -31,6 +31,18 @@ spec fn v2_file_states(limit: Limit) -> Bool {
   }
 }
 
+// Whether this file is cpu.stat, or holds the limit in the version that cpu.stat has shown.
+spec fn is_needed(name: Str) -> Bool {
+  name == "cpu.stat" or any grants.Readable.read_text(_, earlier) returned stat {
+    earlier == "cpu.stat"
+      and if is_v1_stat(stat) {
+        name == "cpu.cfs_quota_us" or name == "cpu.cfs_period_us"
+      } else {
+        name == "cpu.max"
+      }
+  }
+}
+
 // Whether the folder had this identity each time that it was looked at.
 spec fn every_look_found(identity: Identity) -> Bool {
   every grants.Readable.stat returned found {
