@@ -24,6 +24,13 @@ test "a folder of either version gives its limit and counters" {
   expect snapshot.counters == Counters { periods: 9, throttled_periods: 3, throttled_time: 80us }
 }
 
+test "a grant of file_names is enough for either version, and gives nothing more" {
+  expect file_names.sorted() == ["cpu.cfs_period_us", "cpu.cfs_quota_us", "cpu.max", "cpu.stat"]
+  if each(true, false) { write_v1_files() } else { write_v2_files() }
+  only_files = grants.readable_files("group", file_names, max_file_bytes: 4096)
+  expect read_snapshot(only_files) == read_group()
+}
+
 test "an unlimited quota is read as unlimited, whatever its period" {
   period = each(1000, 50_000, 100_000, 1_000_000)
   if each(true, false) {

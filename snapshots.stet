@@ -24,6 +24,7 @@ pub data Counters { periods: Count, throttled_periods: Count, throttled_time: Ti
 pub fn Limit.processors(self) -> F64? uses nothing {
   claim (result is none) == (@quota is :unlimited)
   claim if result is some(share) { share.is_finite() and share > 0.0 }
+  claim if @quota is :limited(quota) { result == F64(quota.micros()) / F64(@period.micros()) }
 
   match @quota {
     :unlimited => none
