@@ -52,8 +52,9 @@ pub fn read_snapshot(folder: grants.Readable) -> Snapshot fails ReadError uses f
       and grants.Readable.stat returned _
   }
 
-  claim if succeeds {
-    after grants.Readable.read_text returned _ { grants.Readable.stat returned _ }
+  claim after grants.Readable.read_text failed _ { grants.Readable.stat called }
+  claim after grants.Readable.read_text returned _ {
+    if succeeds { grants.Readable.stat returned _ } else { grants.Readable.stat called }
   }
 
   // Every failure has its cause, so a sound group is always read.

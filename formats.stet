@@ -1,5 +1,5 @@
 // Says what the text of each file means, for claims. The names, words and units are written out
-// again here, and nothing is shared with the parser, so that one slip can't change both.
+// again here, and none of the parser's code is used, so that one slip can't change both.
 
 part of cpustat
 
