@@ -6,9 +6,10 @@
   is added up across processors, so over the time that passed it can be more than one. It's reported
   as a delta, and not as a ratio.
 - **What is a group's identity?** We take it to be its folder's device and inode. If counters are
-  reset in the same folder, and all pass their old values before the next poll, the files don't show
-  it. That poll then gives a delta that's too small, though still in range. The same goes for a group
-  that's recreated between two polls and gets its old inode, as it can on an old kernel.
+  reset in the same folder, and all pass their old values before the next poll that succeeds, the
+  snapshots don't show it. That poll then gives a delta that's too small, though still in range. The
+  same goes for a group that's recreated between two polls and gets its old inode, as it can on an old
+  kernel.
 
 ## Rules that must always hold
 1. No delta is ever negative, and each is exactly how much its counter grew.

@@ -58,21 +58,46 @@ test "a starved build raises an alert, and a recreated one doesn't" with cpustat
 `delete`.
 
 ## What's proved
-- A delta is never negative, and is exactly how much each counter grew between two snapshots.
-- Every throttle ratio lies between zero and one, and is zero only if no period was throttled.
-- Two snapshots give a delta exactly when they have the same identity, no counter went backward, and
-  no more periods were throttled than run. Otherwise they give a baseline, with the reason.
-- A tracker compares each snapshot with the one before. It gives a baseline for the first, and for the
-  next one after a poll that failed with `:gone` or `:no_controller`.
-- An unlimited quota has no number of processors, and any other has a finite number above zero.
-- A read changes no file. It asks the granted folder only for its identity and the four `file_names`.
+Reading a group:
+- A snapshot's quota, period and counters are what the text of the group's files said. The quota is
+  unlimited exactly when its file said `max`, or `-1` in version 1.
+- Its identity is the folder's device and inode, which were the same before and after the files were
+  read.
+- A read fails with `:gone` exactly when it finds the folder missing or replaced. Otherwise it fails
+  with `:no_controller` exactly when it finds a file missing, or a cpu.stat that has `usage_usec` and
+  no `nr_periods`.
+- It's only `:malformed` if a file's text is bad, and only `:unreadable` with an error that the folder
+  gave. So a group with sound files that can be read always gives a snapshot.
+- A read changes no file. It asks the granted folder only for its identity, cpu.stat, and the quota
+  files of the group's version, each file at most once.
 - Nothing in a group's files can make the package panic.
 
-## What's only tested
-- Parsing the files into a snapshot, which includes finding that a quota is unlimited.
-- Telling a group's identity from its folder, and noticing one that's deleted or replaced during a read.
-- That a link out of the folder isn't followed. The grant checks that on every read.
-- The fake groups. Like the other tests, they follow the kernel's formats, but no test makes a real
-  control group.
+Comparing snapshots:
+- A delta is never negative, and is exactly how much each counter grew between two snapshots.
+- Every throttle ratio is periods throttled over periods run. It lies between zero and one, and is zero
+  exactly when no period was throttled.
+- Two snapshots give a delta exactly when they have the same identity, no counter went backward, and
+  no more periods were throttled than run. Otherwise they give a baseline, with the reason.
+- An unlimited quota has no number of processors. Any other has its quota over its period, which is
+  finite and above zero.
 
-The files can't show every reset, and NOTES.md says which are missed.
+Tracking a group:
+- A poll reads the group once, and gives that read's snapshot or its failure.
+- The first snapshot is a `:first` baseline. A later one is `:recreated` if its identity is new, or if a
+  poll since the last snapshot failed with `:gone`. Otherwise it's a `:counter_reset` if such a poll
+  failed with `:no_controller`. Any other is compared with the snapshot before.
+
+### Where the proofs stop
+They start from the answers that the granted folder gives, and assume that Stet's standard library
+keeps its claims. formats.stet says what a file's text means. That it matches what the kernel writes
+isn't proved, and nor is it that a recreated group gets a new device or inode. The files can't show
+every reset, and NOTES.md says which are missed.
+
+## What's checked at run time
+The grant refuses a link out of the folder, on every read. A script tests that on a real disk.
+
+## What's only tested
+- Which file and field a `:malformed` failure names, and the wording of each failure.
+- That a grant of just `file_names` is enough.
+- The demo and the fake groups. Like the other tests, they follow the kernel's formats, but no test
+  makes a real control group.
