@@ -72,6 +72,17 @@ test "a lost controller isn't forgotten because the folder then can't be looked 
   expect tracker.next_change() == :baseline(:counter_reset)
 }
 
+test "a reset isn't forgotten because the poll that saw it then failed" {
+  var tracker = started_tracker()
+  write_group(4)
+  Fs.denied.push("group/cpu.max")
+  expect tracker.next_change() fails :unreadable(_)
+  Fs.denied.clear()
+  write_group(130)
+  expect tracker.next_change() == :baseline(:counter_reset)
+  expect tracker.next_change() is :delta(_)
+}
+
 type Failure = gone | no_controller | malformed | unreadable
 
 // Has one poll fail in that way, and leaves the folder with its identity.
