@@ -150,3 +150,74 @@ test "the first snapshot is the first, whatever failed before it" {
   write_group(3)
   expect tracker.next_change() == :baseline(:first)
 }
+
+// What happens to a group before a poll. `swap` goes back and forth between two inodes.
+type Event = run | lose_period | lose_throttled_period | lose_time | swap
+
+// What goes wrong in that poll, once it has read the counters.
+type Trouble = nothing | denied_limit | bad_limit | failed_last_look
+
+fn Tracker.poll_with(edit self, shown: Snapshot, trouble: Trouble) -> Change? {
+  Counters { periods, throttled_periods, throttled_time } = shown.counters
+  Fs.write_file("group/cpu.max", if trouble == :bad_limit { "nonsense" } else { "max 100000\n" })
+  Fs.write_file(
+    "group/cpu.stat",
+    """
+      nr_periods {periods}
+      nr_throttled {throttled_periods}
+      throttled_usec {throttled_time.micros()}
+      """,
+  )
+
+  Fs.denied = if trouble == :denied_limit { ["group/cpu.max"] } else { [] }
+  real = grants.readable("group").stat(".") else panic("the folder was just written")
+  stat = io.Stat { ..real, device: shown.identity.device, inode: shown.identity.inode }
+  Fs.stat_path.answer_next(:ok(stat))
+  Fs.stat_path.answer_next(if trouble == :failed_last_look { :failed(:other) } else { :ok(stat) })
+  change = @next_change() catch _ { return none }
+  change
+}
+
+// The model goes by what happened to the group, where the tracker compares what it has read.
+test "every break that a poll could see is reported, and no other, whichever polls fail" (
+  steps: List<(Event, Trouble)>,
+) {
+  var shown = Snapshot {
+    identity: Identity { device: 1, inode: 0 },
+    limit: Limit { quota: :unlimited, period: 100ms },
+    counters: Counters { periods: 1_000_000, throttled_periods: 1_000_000, throttled_time: 1h },
+  }
+
+  var tracker = Tracker.new(), events = List<Event>()
+  expect tracker.poll_with(shown, :nothing) == :baseline(:first)
+  for (event, trouble) in steps + [(:run, :nothing)] {
+    events.push(event)
+    match event {
+      :run => {
+        shown.counters.periods += 10
+        shown.counters.throttled_periods += 5
+        shown.counters.throttled_time += 1s
+      }
+      :lose_period => shown.counters.periods -= 1
+      :lose_throttled_period => shown.counters.throttled_periods -= 1
+      :lose_time => shown.counters.throttled_time -= 1us
+      :swap => shown.identity.inode = 1 - shown.identity.inode
+    }
+
+    change = tracker.poll_with(shown, trouble)
+    if trouble != :nothing {
+      expect change is none
+      continue
+    }
+
+    if events.has(:swap) {
+      expect change == :baseline(:recreated)
+    } else if events.any(earlier => earlier != :run) {
+      expect change == :baseline(:counter_reset)
+    } else {
+      expect change is some(:delta(delta)) and delta.periods == 10 * events.size
+    }
+
+    events.clear()
+  }
+}
