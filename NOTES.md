@@ -6,7 +6,7 @@
   is added up across processors, so over the time that passed it can be more than one. It's reported
   as a delta, and not as a ratio.
 - **What is a group's identity?** We take it to be its folder's device and inode. If counters are
-  reset in the same folder, and all pass their old values before the next poll that succeeds, the
+  reset in the same folder, and all pass their old values before a poll next reads them, the
   snapshots don't show it. That poll then gives a delta that's too small, though still in range. The
   same goes for a group that's recreated between two polls and gets its old inode, as it can on an old
   kernel.
@@ -32,7 +32,8 @@
   of version 2 is such a folder. So is one that lacks cpu.stat, or any other file of its version.
 - A read stops at its first failure, and reads cpu.stat first. It reports that failure, unless the
   group turns out to be `gone`.
-- Once a poll has failed with `gone` or `no_controller`, the next snapshot is a new baseline. After any
-  other failure the baseline stays, and the next delta covers the gap.
+- Once a poll has failed with `gone` or `no_controller`, the next snapshot is a new baseline. So it is
+  if a failed poll found a new identity, or if a counter went backward from one reading to the next,
+  whether or not those polls failed. Otherwise the baseline stays, and the next delta covers the gap.
 - That baseline's reason is `first` if no poll has succeeded yet, `recreated` if the group was gone or
-  has a new identity, and otherwise `counter_reset`.
+  had a new identity, and otherwise `counter_reset`.

@@ -83,9 +83,10 @@ Comparing snapshots:
 
 Tracking a group:
 - A poll reads the group once, and gives that read's snapshot or its failure.
-- The first snapshot is a `:first` baseline. A later one is `:recreated` if its identity is new, or if a
-  poll since the last snapshot failed with `:gone`. Otherwise it's a `:counter_reset` if such a poll
-  failed with `:no_controller`. Any other is compared with the snapshot before.
+- The first snapshot is a `:first` baseline. A later one goes by every poll since the last snapshot,
+  even those that failed. It's `:recreated` if one found a new identity or failed with `:gone`.
+  Otherwise it's a `:counter_reset` if one read a counter that had gone backward, or failed with
+  `:no_controller`. Any other is compared with the snapshot before.
 
 ### Where the proofs stop
 They start from the answers that the granted folder gives, and assume that Stet's standard library

@@ -12,8 +12,6 @@ import system { Disk, FakeDisk, Fs }
 // A test that needs more of the disk's ports can provide a FakeDisk of its own instead.
 with Fs, Disk = replaceable(FakeDisk.new())
 
-const no_counts = Counters { periods: 0, throttled_periods: 0, throttled_time: 0s }
-
 // Plays the kernel's part for one group. Each method updates the group's files.
 pub type FakeGroup {
   pub readonly path: Text,

@@ -35,6 +35,24 @@ pub ReadError is Shown {
 
 // Reads the quota, period and counters of the group whose folder this is.
 pub fn read_snapshot(folder: grants.Readable) -> Snapshot fails ReadError uses files.read {
+  claim never uses files except [observe_group]
+  claim before observe_group(handle, _) { identical(handle, folder) }
+  claim observe_group.calls.size == 1
+  claim succeeds == (observe_group returned _)
+  claim if succeeds { last observe_group returned snapshot and result == snapshot }
+  claim if fails error { observe_group failed error }
+
+  var seen = Sighting {}
+  observe_group(folder, edit seen)
+}
+
+// What a read has found so far. It can show a reset or a recreation even if the read then fails.
+type Sighting { identity: Identity? = none, counters: Counters? = none }
+
+// Reads a snapshot, and leaves what it found on the way in `seen`.
+fn observe_group(folder: grants.Readable, edit seen: Sighting) -> Snapshot fails ReadError {
+  proved require seen == Sighting {}
+
   claim never uses files except [grants.Readable.read_text, grants.Readable.stat]
   claim before grants.Readable.read_text(handle, name) {
     identical(handle, folder) and file_names.has(name)
@@ -66,10 +84,15 @@ pub fn read_snapshot(folder: grants.Readable) -> Snapshot fails ReadError uses f
   // A sign that the counters were lost is never passed off as a failure that keeps the baseline.
   claim if was_seen_without_controller() { fails :no_controller or fails :gone }
 
+  // Nor is what the read found lost when it fails.
+  claim if not (fails :gone) { is_identity_seen(seen.identity) }
+  claim are_counters_seen(seen.counters)
+
   // The group can be deleted or replaced between any two reads. Checking its identity afterward
   // keeps two groups' files out of one snapshot, and finds the real cause of a failed read.
   identity = read_identity(folder)
-  (limit, counters) = read_files(folder) catch error {
+  seen.identity = identity
+  (limit, counters) = read_files(folder, edit seen) catch error {
     // If this look fails too, the first failure stands, since it may show that counters were lost.
     later = read_identity(folder) catch :unreadable(_) { fail error }
     fail if later == identity { error } else { ReadError.gone }
@@ -86,8 +109,9 @@ fn read_identity(folder: grants.Readable) -> Identity {
   Identity { device: stat.device, inode: stat.inode }
 }
 
-fn read_files(folder: grants.Readable) -> (Limit, Counters) {
+fn read_files(folder: grants.Readable, edit seen: Sighting) -> (Limit, Counters) {
   (version, counters) = parse_stat(read_file(folder, stat_file))
+  seen.counters = counters
   limit = match version {
     :v1 => parse_v1_limit(read_file(folder, v1_quota_file), read_file(folder, v1_period_file))
     :v2 => parse_v2_limit(read_file(folder, v2_limit_file))

@@ -40,13 +40,11 @@ pub fn compare(earlier: Snapshot, later: Snapshot) -> Change uses nothing {
   claim is_change_between(earlier, later, result)
 
   if later.identity != earlier.identity { return :baseline(:recreated) }
+  if later.counters.is_behind(earlier.counters) { return :baseline(:counter_reset) }
 
   periods = later.counters.periods - earlier.counters.periods
   throttled_periods = later.counters.throttled_periods - earlier.counters.throttled_periods
   throttled_time = later.counters.throttled_time - earlier.counters.throttled_time
-  if periods < 0 or throttled_periods < 0 or throttled_time < 0s {
-    return :baseline(:counter_reset)
-  }
 
   // The kernel prints its counters without a lock, so a snapshot can catch a period that's only
   // half counted. A reset can look the same, so neither snapshot is trusted to give a ratio.
@@ -55,15 +53,25 @@ pub fn compare(earlier: Snapshot, later: Snapshot) -> Change uses nothing {
   :delta(Delta { periods, throttled_periods, throttled_time })
 }
 
+fn Counters.is_behind(self, earlier: Counters) -> Bool {
+  @periods < earlier.periods
+    or @throttled_periods < earlier.throttled_periods
+    or @throttled_time < earlier.throttled_time
+}
+
+// Whether every counter is at least what it was, from `a` to `b`.
+spec fn kept_counting(a: Counters, b: Counters) -> Bool {
+  a.periods <= b.periods
+    and a.throttled_periods <= b.throttled_periods
+    and a.throttled_time <= b.throttled_time
+}
+
 // Whether `change` is the right answer for these snapshots. Only one answer is.
 spec fn is_change_between(earlier: Snapshot, later: Snapshot, change: Change) -> Bool {
   a = earlier.counters
   b = later.counters
   is_same_group = earlier.identity == later.identity
-  went_backward = b.periods < a.periods
-    or b.throttled_periods < a.throttled_periods
-    or b.throttled_time < a.throttled_time
-
+  went_backward = not kept_counting(a, b)
   is_possible = b.throttled_periods - a.throttled_periods <= b.periods - a.periods
   match change {
     :baseline(:first) => false

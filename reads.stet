@@ -50,6 +50,26 @@ spec fn every_look_found(identity: Identity) -> Bool {
   }
 }
 
+// Whether this is the identity that the folder had, or none if it couldn't be looked at.
+spec fn is_identity_seen(seen: Identity?) -> Bool {
+  match seen {
+    some(identity) => grants.Readable.stat returned _ and every_look_found(identity)
+    none => grants.Readable.stat never returned _
+  }
+}
+
+// Whether these are the counters that cpu.stat had, or none if none were read.
+spec fn are_counters_seen(seen: Counters?) -> Bool {
+  match seen {
+    some(counters) => any grants.Readable.read_text(_, name) returned stat {
+      name == "cpu.stat" and states_counters(stat, counters)
+    }
+    none => every grants.Readable.read_text(_, name) returned stat {
+      name != "cpu.stat" or not has_counters(stat)
+    }
+  }
+}
+
 // Whether the folder was missing, or had two different identities.
 spec fn was_seen_to_go() -> Bool {
   any grants.Readable.stat returned found {

@@ -20,6 +20,8 @@ pub type Quota = unlimited | limited(PositiveTime)
 // across processors, so it can grow faster than the clock.
 pub data Counters { periods: Count, throttled_periods: Count, throttled_time: TimeSpent }
 
+const no_counts = Counters { periods: 0, throttled_periods: 0, throttled_time: 0s }
+
 // Returns how many processors the quota is worth, such as 0.5, or none if it's unlimited.
 pub fn Limit.processors(self) -> F64? uses nothing {
   claim (result is none) == (@quota is :unlimited)

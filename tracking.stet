@@ -6,10 +6,13 @@ part of cpustat
 pub type Tracker {
   previous: Snapshot? = none,
 
-  // What failed polls have seen since then. The next snapshot may not show it, since an inode can
-  // be reused, and new counters can pass the old ones.
+  // The last counters that any poll has read, even one that then failed.
+  latest_counters: Counters = no_counts,
+
+  // What failed polls have seen since `previous`. The next snapshot may not show it, since an inode
+  // can be reused, and new counters can pass the old ones.
   was_gone: Bool = false,
-  lost_controller: Bool = false,
+  was_reset: Bool = false,
 }
 
 pub data Report { snapshot: Snapshot, change: Change }
@@ -22,43 +25,73 @@ pub fn Tracker.new() -> Tracker uses nothing {
 
 // Reads the group, and reports what has changed since the last poll that succeeded.
 pub fn Tracker.poll(edit self, folder: grants.Readable) -> Report fails ReadError uses files.read {
-  claim never uses files except [read_snapshot]
-  claim before read_snapshot(handle) { identical(handle, folder) }
-  claim read_snapshot.calls.size == 1
-  claim succeeds == (read_snapshot returned _)
-  claim if fails error { read_snapshot failed error }
+  claim never uses files except [observe_group]
+  claim before observe_group(handle, _) { identical(handle, folder) }
+  claim observe_group.calls.size == 1
+  claim succeeds == (observe_group returned _)
+  claim if fails error { observe_group failed error }
 
   claim if succeeds {
-    last read_snapshot returned snapshot
+    last observe_group returned snapshot
       and result.snapshot == snapshot
       and result.change == (old self).change_to(snapshot)
-      and self == Tracker { previous: snapshot }
-  } else {
-    @previous == old @previous
-      and @was_gone == (old @was_gone or read_snapshot failed :gone)
-      and @lost_controller == (old @lost_controller or read_snapshot failed :no_controller)
+      and self == Tracker { previous: snapshot, latest_counters: snapshot.counters }
   }
+
+  claim every observe_group(_, seen) failed error { self == (old self).after_failure(error, seen) }
 
   // An agent never gets a delta that spans two groups, or a break that a poll has seen.
   claim if succeeds and result.change is :delta(_) {
     old @previous is some(earlier)
       and earlier.identity == result.snapshot.identity
-      and not (old @was_gone or old @lost_controller)
+      and not (old @was_gone or old @was_reset)
+      and kept_counting(old @latest_counters, result.snapshot.counters)
   }
 
-  snapshot = read_snapshot(folder) catch error {
-    match error {
-      :gone => @was_gone = true
-      :no_controller => @lost_controller = true
-      :malformed(_) | :unreadable(_) => {}
-    }
-
+  var seen = Sighting {}
+  snapshot = observe_group(folder, edit seen) catch error {
+    self = @after_failure(error, seen)
     fail error
   }
 
   change = @change_to(snapshot)
-  self = Tracker { previous: snapshot }
+  self = Tracker { previous: snapshot, latest_counters: snapshot.counters }
   Report { snapshot, change }
+}
+
+// Keeps the baseline, and adds each sign of a break that a failed poll has seen.
+fn Tracker.after_failure(self, error: ReadError, seen: Sighting) -> Tracker {
+  claim result.previous == @previous
+  claim result.latest_counters == (seen.counters else @latest_counters)
+  claim result.was_gone
+    == (@was_gone
+      or error is :gone
+      or (@previous is some(earlier)
+        and seen.identity is some(found)
+        and found != earlier.identity))
+
+  claim result.was_reset
+    == (@was_reset
+      or error is :no_controller
+      or (seen.counters is some(found) and not kept_counting(@latest_counters, found)))
+
+  var next = self
+  match error {
+    :gone => next.was_gone = true
+    :no_controller => next.was_reset = true
+    :malformed(_) | :unreadable(_) => {}
+  }
+
+  if @previous is some(previous) and seen.identity is some(identity) {
+    if identity != previous.identity { next.was_gone = true }
+  }
+
+  if seen.counters is some(counters) {
+    if counters.is_behind(@latest_counters) { next.was_reset = true }
+    next.latest_counters = counters
+  }
+
+  next
 }
 
 fn Tracker.change_to(self, snapshot: Snapshot) -> Change {
@@ -66,7 +99,7 @@ fn Tracker.change_to(self, snapshot: Snapshot) -> Change {
     none => result == :baseline(:first)
     some(earlier) => if @was_gone or snapshot.identity != earlier.identity {
       result == :baseline(:recreated)
-    } else if @lost_controller {
+    } else if @was_reset or not kept_counting(@latest_counters, snapshot.counters) {
       result == :baseline(:counter_reset)
     } else {
       is_change_between(earlier, snapshot, result)
@@ -74,8 +107,8 @@ fn Tracker.change_to(self, snapshot: Snapshot) -> Change {
   }
 
   previous = @previous else return :baseline(:first)
-  if @was_gone { return :baseline(:recreated) }
-  if @lost_controller and snapshot.identity == previous.identity {
+  if @was_gone or snapshot.identity != previous.identity { return :baseline(:recreated) }
+  if @was_reset or snapshot.counters.is_behind(@latest_counters) {
     return :baseline(:counter_reset)
   }
 
