@@ -69,6 +69,16 @@ test "a group isn't disturbed by its neighbors or its children" {
   expect poll_build(edit tracker).change is :delta(Delta { periods: 0, .. })
 }
 
+test "a fake group is recreated and deleted, even if its path has a doubled slash" {
+  var group = FakeGroup.create("/sys/fs/cgroup//build"), tracker = Tracker.new()
+  _ = poll_build(edit tracker)
+  group.recreate()
+  group.run(periods: 5)
+  expect poll_build(edit tracker).change == :baseline(:recreated)
+  group.delete()
+  expect poll_build(edit tracker) fails :gone
+}
+
 type Step =
   | run(u8, u8, u8)  // free periods, throttled periods, and milliseconds throttled
   | set_limit(Limit)
