@@ -2,6 +2,7 @@
 
 import cpustat { Change, Delta, FakeGroup, Limit, Tracker, Version }
 import grants
+import system { Fs }
 
 with cpustat
 
@@ -77,6 +78,49 @@ test "a fake group is recreated and deleted, even if its path has a doubled slas
   expect poll_build(edit tracker).change == :baseline(:recreated)
   group.delete()
   expect poll_build(edit tracker) fails :gone
+}
+
+// A test's working folder is /here.
+type Start = root | here | relative
+type Name = up | same | empty | down
+
+fn spell(start: Start, names: [Name]) -> Text {
+  var path: Text = match start {
+    :root => "/"
+    :here => "/here/"
+    :relative => "./"
+  }
+
+  for name in names {
+    path.add(match name {
+      :up => "../"
+      :same => "./"
+      :empty => "/"
+      :down => "jobs/"
+    })
+  }
+
+  path + "build" + each("", "/", "//", "/.")
+}
+
+test "a fake group is the one that an agent finds at the same path" (
+  start: Start,
+  names: List<Name>,
+) {
+  path = spell(start, names.first_items(6))
+
+  // As on a real disk, a path can only climb out of a folder that exists.
+  Fs.write_file("{path}/../unrelated", "")
+  var group = FakeGroup.create(path), tracker = Tracker.new()
+  folder = grants.readable(system.any_path(path))
+  expect tracker.poll(folder).change == :baseline(:first)
+  group.run(periods: 5)
+  expect tracker.poll(folder).change is :delta(Delta { periods: 5, .. })
+  group.recreate()
+  group.run(periods: 9)
+  expect tracker.poll(folder).change == :baseline(:recreated)
+  group.delete()
+  expect tracker.poll(folder) fails :gone
 }
 
 type Step =
