@@ -27,9 +27,24 @@ pub fn FakeGroup.create(
   limit: Limit = Limit { quota: :limited(50ms), period: 100ms },
   version: Version = :v2,
 ) -> FakeGroup {
-  var group = FakeGroup { path: path.trim_suffix("/"), version, limit }
+  var group = FakeGroup { path: disk_spelling(path), version, limit }
   group.recreate()
   group
+}
+
+// The fake disk lists each folder under one spelling, which is relative if it's below /here.
+fn disk_spelling(path: Str) -> Text {
+  var names: List<Str> = if path.starts_with("/") { [] } else { ["here"] }
+  for name in path.split('/') {
+    match name {
+      "" | "." => {}
+      ".." => _ = names.pop()
+      else => names.push(name)
+    }
+  }
+
+  absolute = "/{names.join("/")}"
+  absolute.trim_prefix("/here/")
 }
 
 // Adds to the group's counters.
@@ -68,6 +83,9 @@ pub fn FakeGroup.recreate(edit self) {
   @delete()
   @exists = true
   @reset_counters()
+
+  // These are the folders that the fake disk has no name for, and so could never replace.
+  if not Fs.folders.has(@path) { panic("a fake group can't be / or the working folder") }
 
   // The fake disk reuses inodes, which the kernel doesn't for groups. A mount has a new device
   // number, so it gives the folder a new identity.
