@@ -123,6 +123,14 @@ test "a fake group is the one that an agent finds at the same path" (
   expect tracker.poll(folder) fails :gone
 }
 
+test "a fake group that went with its parent stays gone, even if it's told to run" {
+  var parent = FakeGroup.create("/sys/fs/cgroup"), tracker = Tracker.new()
+  var child = FakeGroup.create("/sys/fs/cgroup/build")
+  if each(true, false) { parent.delete() } else { parent.recreate() }
+  child.run(periods: 5)
+  expect poll_build(edit tracker) fails :gone
+}
+
 type Step =
   | run(u8, u8, u8)  // free periods, throttled periods, and milliseconds throttled
   | set_limit(Limit)
