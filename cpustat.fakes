@@ -12,7 +12,8 @@ import system { Disk, FakeDisk, Fs }
 // A test that needs more of the disk's ports can provide a FakeDisk of its own instead.
 with Fs, Disk = replaceable(FakeDisk.new())
 
-// Plays the kernel's part for one group. Each method updates the group's files.
+// Plays the kernel's part for one group. Each method updates the group's files. Those that
+// change a group fail with :gone if it has been deleted.
 pub type FakeGroup {
   pub readonly path: Text,
   version: Version,
@@ -53,20 +54,23 @@ pub fn FakeGroup.run(
   periods: Count,
   throttled_periods: Count = 0,
   throttled_time: TimeSpent = 0s,
-) {
+) fails ReadError {
+  @check_exists()
   @counters.periods += periods
   @counters.throttled_periods += throttled_periods
   @counters.throttled_time += throttled_time
   @write_files()
 }
 
-pub fn FakeGroup.set_limit(edit self, limit: Limit) {
+pub fn FakeGroup.set_limit(edit self, limit: Limit) fails ReadError {
+  @check_exists()
   @limit = limit
   @write_files()
 }
 
 // Sets the counters to zero, and keeps the group's identity.
-pub fn FakeGroup.reset_counters(edit self) {
+pub fn FakeGroup.reset_counters(edit self) fails ReadError {
+  @check_exists()
   @counters = no_counts
   @write_files()
 }
@@ -82,7 +86,8 @@ pub fn FakeGroup.delete(edit self) {
 pub fn FakeGroup.recreate(edit self) {
   @delete()
   @exists = true
-  @reset_counters()
+  @counters = no_counts
+  @write_files()
 
   // These are the folders that the fake disk has no name for, and so could never replace.
   if not Fs.folders.has(@path) { panic("a fake group can't be / or the working folder") }
@@ -92,11 +97,13 @@ pub fn FakeGroup.recreate(edit self) {
   Fs.mount(@path)
 }
 
+fn FakeGroup.check_exists(self) {
+  if not @exists { fail ReadError.gone }
+}
+
 // The names and formats are written out here, so that the package's tests check its parser against
 // them.
 fn FakeGroup.write_files(self) {
-  require @exists
-
   period = @limit.period.micros()
   time = @counters.throttled_time.micros()
   counts = "nr_periods {@counters.periods}\nnr_throttled {@counters.throttled_periods}\n"
