@@ -55,7 +55,8 @@ test "a starved build raises an alert, and a recreated one doesn't" with cpustat
 ```
 
 `create` also takes a `limit` and a `version`, and a group has `set_limit`, `reset_counters` and
-`delete`.
+`delete`. Deleting or recreating a group deletes those below it, and changing a deleted group fails
+with `:gone`.
 
 ## What's proved
 Reading a group:

@@ -19,7 +19,6 @@ pub type FakeGroup {
   version: Version,
   limit: Limit,
   counters: Counters = no_counts,
-  exists: Bool = false,
 }
 
 // Creates the folder of a group that hasn't run yet. Create a parent before its children.
@@ -75,17 +74,16 @@ pub fn FakeGroup.reset_counters(edit self) fails ReadError {
   @write_files()
 }
 
-// Removes the folder and all that's in it. Only `recreate` brings it back.
+// Removes the folder and all that's in it. Only a group's own `recreate` brings it back.
 pub fn FakeGroup.delete(edit self) {
   Fs.files.retain((name, _) => not name.starts_with("{@path}/"))
   Fs.folders.retain((name, _) => name != @path and not name.starts_with("{@path}/"))
-  @exists = false
 }
 
 // Replaces the group with a new one that has the same name and limit, and hasn't run yet.
 pub fn FakeGroup.recreate(edit self) {
   @delete()
-  @exists = true
+  @write("cgroup.procs", "")
   @counters = no_counts
   @write_files()
 
@@ -97,8 +95,10 @@ pub fn FakeGroup.recreate(edit self) {
   Fs.mount(@path)
 }
 
+// Only the disk knows this, since a group also goes when its parent does. Every real group has
+// this file, and a plain folder doesn't.
 fn FakeGroup.check_exists(self) {
-  if not @exists { fail ReadError.gone }
+  if not Fs.files.has("{@path}/cgroup.procs") { fail ReadError.gone }
 }
 
 // The names and formats are written out here, so that the package's tests check its parser against
