@@ -5,11 +5,21 @@
 - **What is a throttle ratio?** We take it to be periods throttled over periods run. Time throttled
   is added up across processors, so over the time that passed it can be more than one. It's reported
   as a delta, and not as a ratio.
-- **What is a group's identity?** We take it to be its folder's device and inode. If counters are
-  reset in the same folder, and all pass their old values before a poll next reads them, the
-  snapshots don't show it. That poll then gives a delta that's too small, though still in range. The
-  same goes for a group that's recreated between two polls and gets its old inode, as it can on an old
-  kernel.
+- **What is a group's identity?** We take it to be its folder's device and inode. So rule 3 has two
+  gaps, if every new counter passes its old value before a poll next reads them. That poll gives a
+  delta that's too small, and a ratio that's in range but can hide an alert or raise a false one. A
+  reset from 90 of 100 periods throttled, and then 90 of 200, is reported as 0 of 100.
+  - Counters are reset in the same folder, as when version 2's cpu controller is turned off and on
+    between two polls. That should give cpu.max a new inode, which could be part of the identity. But
+    then a folder whose files are replaced at each update, such as a copy, would never give a delta.
+  - A group is recreated between two polls and gets its old inode, as it can on an old kernel, and
+    does on ext4. A grant shows no creation time that would tell the two apart.
+- **Should a parent's quota count?** We report only the group's own quota and counters, since its
+  parent is outside the grant. A group that's held back by its parent shows no throttling, so an agent
+  has to poll the parent too.
+- **What if more periods were throttled than run?** A reset can look like that, so we start a new
+  baseline. So can a group that's always throttled, if a poll catches a period half counted, and rule 4
+  then misses one delta. The alternative is to report a ratio of one.
 
 ## Rules that must always hold
 1. No delta is ever negative, and each is exactly how much its counter grew.
@@ -37,3 +47,5 @@
   whether or not those polls failed. Otherwise the baseline stays, and the next delta covers the gap.
 - That baseline's reason is `first` if no poll has succeeded yet, `recreated` if the group was gone or
   had a new identity, and otherwise `counter_reset`.
+- A fake group can't be at / or at the working folder. Nor can it be read below /dev, where the fake
+  disk's files are devices.

@@ -28,7 +28,7 @@ fn is_starved(edit tracker: cpustat.Tracker) -> Bool {
 | Name | What it gives |
 |-|-|
 | `Tracker.poll(folder)` | A `Report`: the `snapshot`, and its `change` since the last poll that succeeded |
-| `read_snapshot(folder)`, `compare(earlier, later)` | The two steps apart, if you keep snapshots yourself |
+| `read_snapshot(folder)`, `compare(earlier, later)` | The two steps apart, if you keep snapshots yourself. Only a `Tracker` remembers a reset that a failed read saw |
 | `Snapshot` | The group's `identity`, its `limit`, and its `counters` so far |
 | `Limit` | The `period`, and a `quota` that's `:unlimited` or `:limited(time)`. `processors()` is the quota over the period, or none if it's unlimited |
 | `:delta(delta)` | The growth in `periods`, `throttled_periods` and `throttled_time`. `throttle_ratio()` is the second over the first |
@@ -92,8 +92,12 @@ Tracking a group:
 ### Where the proofs stop
 They start from the answers that the granted folder gives, and assume that Stet's standard library
 keeps its claims. formats.stet says what a file's text means. That it matches what the kernel writes
-isn't proved, and nor is it that a recreated group gets a new device or inode. The files can't show
-every reset, and NOTES.md says which are missed.
+isn't proved, and nor is it that a recreated group gets a new device or inode. Some resets and
+recreations are missed, and NOTES.md says which. The files are read one after another, so in version 1
+a snapshot can pair an old quota with a new period.
+
+Memory isn't covered, since each file is read whole. The kernel's are small, but if others can write
+to the folder, limit their size with `grants.readable_files`, and see its warning about links.
 
 ## What's checked at run time
 The grant refuses a link out of the folder, on every read. A script tests that on a real disk.
