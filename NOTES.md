@@ -1,25 +1,11 @@
 # Notes
 
 ## Open questions
-- **Which files?** SPEC.md names none. We read Linux control groups, in both versions 1 and 2.
-- **What is a throttle ratio?** We take it to be periods throttled over periods run. Time throttled
-  is added up across processors, so over the time that passed it can be more than one. It's reported
-  as a delta, and not as a ratio.
-- **What is a group's identity?** We take it to be its folder's device and inode. So rule 3 has two
-  gaps, if every new counter passes its old value before a poll next reads them. That poll gives a
-  delta that's too small, and a ratio that's in range but can hide an alert or raise a false one. A
-  reset from 90 of 100 periods throttled, and then 90 of 200, is reported as 0 of 100.
-  - Counters are reset in the same folder, as when version 2's cpu controller is turned off and on
-    between two polls. That should give cpu.max a new inode, which could be part of the identity. But
-    then a folder whose files are replaced at each update, such as a copy, would never give a delta.
-  - A group is recreated between two polls and gets its old inode, as it can on an old kernel, and
-    does on ext4. A grant shows no creation time that would tell the two apart.
-- **Should a parent's quota count?** We report only the group's own quota and counters, since its
-  parent is outside the grant. A group that's held back by its parent shows no throttling, so an agent
-  has to poll the parent too.
-- **What if more periods were throttled than run?** A reset can look like that, so we start a new
-  baseline. So can a group that's always throttled, if a poll catches a period half counted, and rule 4
-  then misses one delta. The alternative is to report a ratio of one.
+- **What if a group's file, such as cpu.max, is a link?** A watcher should follow no link below the
+  top, and should also give what the group would get alone. Alone, a link is followed if it stays in
+  the group's folder, and is denied if it leaves. A grant doesn't show where a link leads, so below the
+  top a watcher denies both kinds. The top's own files are read just as they are alone. The kernel
+  makes no such links.
 
 ## Rules that must always hold
 1. No delta is ever negative, and each is exactly how much its counter grew.
@@ -27,10 +13,25 @@
 3. After a reset or a recreation, I get a new baseline and no delta.
 4. While a group just keeps counting, I get a delta, so no throttling is hidden from me.
 5. An unlimited quota is reported as unlimited, and nothing is ever divided by zero.
-6. The package reads only within the folder that I grant, and changes nothing.
+6. The package reads only within the folder that I grant, and changes nothing. That goes for watching
+   a tree too.
+7. Every group that a watcher finds or knows appears exactly once in a poll, with the report or
+   failure that it would get alone, whatever happens to the others.
+8. An effective quota is never called unlimited, or more than a group at or above it allows, because
+   that group couldn't be read.
 
 ## Other rules
+### One group
+- A group's identity is its folder's device and inode. So rules 1 and 3 have two limits, which the
+  owner has accepted. Each needs every new counter to pass its old value before a poll next reads them.
+  That poll gives a delta that's too small, and a ratio that's in range but can hide an alert or raise
+  a false one. A reset from 90 of 100 periods throttled, and then 90 of 200, is reported as 0 of 100.
+  - Counters are reset in the same folder, as when version 2's cpu controller is turned off and on
+    between two polls.
+  - A group is recreated between two polls and gets its old inode, as it can on an old kernel, and
+    does on ext4.
 - If more periods were throttled than were run between two snapshots, the later one is a new baseline.
+  So a poll that catches a period half counted can cost one delta, which is a limit of rule 4.
 - The ratio is 0 when no periods were run.
 - A change of quota or period doesn't start a new baseline.
 - Times are whole microseconds, so version 1's nanoseconds are rounded down.
@@ -47,5 +48,31 @@
   whether or not those polls failed. Otherwise the baseline stays, and the next delta covers the gap.
 - That baseline's reason is `first` if no poll has succeeded yet, `recreated` if the group was gone or
   had a new identity, and otherwise `counter_reset`.
+
+### A tree
+- The top and every folder below it is a group, named by its path from the top. The top is ".", and
+  always has an entry. Links below it are neither followed nor reported.
+- Each group's files are read once in a poll. A failure names a file as it would alone, such as
+  "cpu.max". A listing's error has the path from the top.
+- A known group that's no longer a folder is `gone`, once, and is then forgotten. So are those below
+  it. A top that isn't a folder is `gone` in every poll. A group that's deleted between being found and
+  being read is `gone` too.
+- Folders below a group that fails are still searched. If a folder can't be listed, its entry has that
+  error, and the groups that are known below it are still polled and searched.
+- If a name in a folder can't be looked up, it might be a group, so the folder's entry has that error
+  as its listing's. The other names are still searched.
+- The system refuses a path of more than about 4,000 bytes. A group that far below the top is
+  `unreadable`, and has a listing's error.
+- The effective quota goes by the group and those above it, in this poll. It's unknown if one failed,
+  other than with `no_controller`, or none gave a snapshot. Otherwise it's the quota that allows the
+  fewest processors, and on a tie the deepest, or unlimited if none has a quota.
+- The most throttled group above has the highest ratio of those with a delta, and on a tie is the
+  deepest. There's none if no ratio is above zero.
+- Deltas come first: by ratio and then time throttled, highest first, and then by name. Baselines follow
+  by name, and then failures by name.
+- Quotas and ratios are compared as exact fractions. Names compare by their bytes on the disk, even if
+  those aren't UTF-8, so "-.slice" comes before ".".
+
+### Fakes
 - A fake group can't be at / or at the working folder. Nor can it be read below /dev, where the fake
   disk's files are devices.
