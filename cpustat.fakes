@@ -18,16 +18,19 @@ pub type FakeGroup {
   pub readonly path: Text,
   version: Version,
   limit: Limit,
+  has_controller: Bool,
   counters: Counters = no_counts,
 }
 
-// Creates the folder of a group that hasn't run yet. Create a parent before its children.
+// Creates the folder of a group that hasn't run yet. Create a parent before its children. A group
+// without the cpu controller never shows a limit or counters.
 pub fn FakeGroup.create(
   path: Str,
   limit: Limit = Limit { quota: :limited(50ms), period: 100ms },
   version: Version = :v2,
+  has_controller: Bool = true,
 ) -> FakeGroup {
-  var group = FakeGroup { path: disk_spelling(path), version, limit }
+  var group = FakeGroup { path: disk_spelling(path), version, limit, has_controller }
   group.recreate()
   group
 }
@@ -104,6 +107,12 @@ fn FakeGroup.check_exists(self) {
 // The names and formats are written out here, so that the package's tests check its parser against
 // them.
 fn FakeGroup.write_files(self) {
+  usage = "usage_usec 0\nuser_usec 0\nsystem_usec 0\n"
+  if not @has_controller {
+    if @version == :v2 { @write("cpu.stat", usage) }
+    return
+  }
+
   period = @limit.period.micros()
   time = @counters.throttled_time.micros()
   counts = "nr_periods {@counters.periods}\nnr_throttled {@counters.throttled_periods}\n"
@@ -114,7 +123,6 @@ fn FakeGroup.write_files(self) {
       @write("cpu.stat", "{counts}throttled_time {i128(time) * 1000}\nnr_bursts 0\nburst_time 0\n")
     }
     :v2 => {
-      usage = "usage_usec 0\nuser_usec 0\nsystem_usec 0\n"
       @write("cpu.max", "{@quota_text(unlimited_word: "max")} {period}\n")
       @write("cpu.stat", "{usage}{counts}throttled_usec {time}\nnr_bursts 0\nburst_usec 0\n")
     }

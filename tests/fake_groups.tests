@@ -131,6 +131,16 @@ test "a fake group that went with its parent stays gone, even if it's told to ru
   expect poll_build(edit tracker) fails :gone
 }
 
+test "a fake group can be made without a controller" {
+  path = "/sys/fs/cgroup/build"
+  var group = FakeGroup.create(path, version: each(Version.all), has_controller: false)
+  var tracker = Tracker.new()
+  expect poll_build(edit tracker) fails :no_controller
+  group.recreate()
+  group.run(periods: 5)
+  expect poll_build(edit tracker) fails :no_controller
+}
+
 type Level = Int where 0 <= it <= 2
 type Action = run | set_limit | reset | delete | recreate
 
