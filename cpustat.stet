@@ -8,7 +8,7 @@ import io
 // An agent watches many groups, and one odd file mustn't bring it down.
 must not panic
 
-part snapshots, deltas, formats, parsing, reads, tracking
+part snapshots, deltas, formats, parsing, folders, reads, tracking
 
 // The only files that are ever read. An agent can grant just these, with grants.readable_files.
 pub const file_names: List<Text> = [stat_file, v2_limit_file, v1_quota_file, v1_period_file]
@@ -36,43 +36,39 @@ pub ReadError is Shown {
 // Reads the quota, period and counters of the group whose folder this is.
 pub fn read_snapshot(folder: grants.Readable) -> Snapshot fails ReadError uses files.read {
   claim never uses files except [observe_group]
-  claim before observe_group(handle, _) { identical(handle, folder) }
+  claim before observe_group(group, _) { identical(group.grant, folder) and group.name == "." }
   claim observe_group.calls.size == 1
   claim succeeds == (observe_group returned _)
   claim if succeeds { last observe_group returned snapshot and result == snapshot }
   claim if fails error { observe_group failed error }
 
   var seen = Sighting {}
-  observe_group(folder, edit seen)
+  observe_group(Folder { grant: folder }, edit seen)
 }
 
 // What a read has found so far. It can show a reset or a recreation even if the read then fails.
 type Sighting { identity: Identity? = none, counters: Counters? = none }
 
 // Reads a snapshot, and leaves what it found on the way in `seen`.
-fn observe_group(folder: grants.Readable, edit seen: Sighting) -> Snapshot fails ReadError {
+fn observe_group(folder: Folder, edit seen: Sighting) -> Snapshot fails ReadError {
   proved require seen == Sighting {}
 
-  claim never uses files except [grants.Readable.read_text, grants.Readable.stat]
-  claim before grants.Readable.read_text(handle, name) {
-    identical(handle, folder) and file_names.has(name)
-  }
+  claim never uses files except [Folder.read_text, Folder.stat]
+  claim before Folder.read_text(handle, name) { identical(handle, folder) and file_names.has(name) }
 
-  claim before grants.Readable.stat(handle, name) { identical(handle, folder) and name == "." }
+  claim before Folder.stat(handle) { identical(handle, folder) }
 
   // The snapshot is what the group's files said, and they all belonged to the group that it names.
   claim if succeeds { files_state(result) and every_look_found(result.identity) }
 
   // Only its version's files are read, once each, and the folder is looked at before and after.
-  claim before grants.Readable.read_text(_, name) {
-    is_needed(name)
-      and grants.Readable.read_text(name: name) never called
-      and grants.Readable.stat returned _
+  claim before Folder.read_text(_, name) {
+    is_needed(name) and Folder.read_text(file: name) never called and Folder.stat returned _
   }
 
-  claim after grants.Readable.read_text failed _ { grants.Readable.stat called }
-  claim after grants.Readable.read_text returned _ {
-    if succeeds { grants.Readable.stat returned _ } else { grants.Readable.stat called }
+  claim after Folder.read_text failed _ { Folder.stat called }
+  claim after Folder.read_text returned _ {
+    if succeeds { Folder.stat returned _ } else { Folder.stat called }
   }
 
   // Every failure has its cause, so a sound group is always read.
@@ -103,13 +99,13 @@ fn observe_group(folder: grants.Readable, edit seen: Sighting) -> Snapshot fails
 }
 
 // The folder's time is no part of its identity, since that changes while a group lives.
-fn read_identity(folder: grants.Readable) -> Identity {
-  found = folder.stat(".") catch error { fail ReadError.unreadable(error) }
+fn read_identity(folder: Folder) -> Identity {
+  found = folder.stat() catch error { fail ReadError.unreadable(error) }
   stat = found else fail ReadError.gone
   Identity { device: stat.device, inode: stat.inode }
 }
 
-fn read_files(folder: grants.Readable, edit seen: Sighting) -> (Limit, Counters) {
+fn read_files(folder: Folder, edit seen: Sighting) -> (Limit, Counters) {
   (version, counters) = parse_stat(read_file(folder, stat_file))
   seen.counters = counters
   limit = match version {
@@ -120,7 +116,7 @@ fn read_files(folder: grants.Readable, edit seen: Sighting) -> (Limit, Counters)
   (limit, counters)
 }
 
-fn read_file(folder: grants.Readable, name: Str) -> Text {
+fn read_file(folder: Folder, name: Str) -> Text {
   folder.read_text(name) catch error {
     fail if error.reason is :missing {
       ReadError.no_controller

@@ -4,7 +4,7 @@ part of cpustat
 
 // Whether the snapshot's counters and limit are what the files that were read say.
 spec fn files_state(snapshot: Snapshot) -> Bool {
-  any grants.Readable.read_text(_, name) returned stat {
+  any Folder.read_text(_, name) returned stat {
     name == "cpu.stat"
       and states_counters(stat, snapshot.counters)
       and if is_v1_stat(stat) {
@@ -16,8 +16,8 @@ spec fn files_state(snapshot: Snapshot) -> Bool {
 }
 
 spec fn v1_files_state(limit: Limit) -> Bool {
-  any grants.Readable.read_text(_, quota_name) returned quota {
-    any grants.Readable.read_text(_, period_name) returned period {
+  any Folder.read_text(_, quota_name) returned quota {
+    any Folder.read_text(_, period_name) returned period {
       quota_name == "cpu.cfs_quota_us"
         and period_name == "cpu.cfs_period_us"
         and states_v1_limit(quota, period, limit)
@@ -26,26 +26,25 @@ spec fn v1_files_state(limit: Limit) -> Bool {
 }
 
 spec fn v2_file_states(limit: Limit) -> Bool {
-  any grants.Readable.read_text(_, name) returned text {
-    name == "cpu.max" and states_v2_limit(text, limit)
-  }
+  any Folder.read_text(_, name) returned text { name == "cpu.max" and states_v2_limit(text, limit) }
 }
 
 // Whether this file is cpu.stat, or holds the limit in the version that cpu.stat has shown.
 spec fn is_needed(name: Str) -> Bool {
-  name == "cpu.stat" or any grants.Readable.read_text(_, earlier) returned stat {
-    earlier == "cpu.stat"
-      and if is_v1_stat(stat) {
-        name == "cpu.cfs_quota_us" or name == "cpu.cfs_period_us"
-      } else {
-        name == "cpu.max"
-      }
-  }
+  name == "cpu.stat"
+    or any Folder.read_text(_, earlier) returned stat {
+      earlier == "cpu.stat"
+        and if is_v1_stat(stat) {
+          name == "cpu.cfs_quota_us" or name == "cpu.cfs_period_us"
+        } else {
+          name == "cpu.max"
+        }
+    }
 }
 
 // Whether the folder had this identity each time that it was looked at.
 spec fn every_look_found(identity: Identity) -> Bool {
-  every grants.Readable.stat returned found {
+  every Folder.stat returned found {
     found is some(stat) and stat.device == identity.device and stat.inode == identity.inode
   }
 }
@@ -53,18 +52,18 @@ spec fn every_look_found(identity: Identity) -> Bool {
 // Whether this is the identity that the folder had, or none if it couldn't be looked at.
 spec fn is_identity_seen(seen: Identity?) -> Bool {
   match seen {
-    some(identity) => grants.Readable.stat returned _ and every_look_found(identity)
-    none => grants.Readable.stat never returned _
+    some(identity) => Folder.stat returned _ and every_look_found(identity)
+    none => Folder.stat never returned _
   }
 }
 
 // Whether these are the counters that cpu.stat had, or none if none were read.
 spec fn are_counters_seen(seen: Counters?) -> Bool {
   match seen {
-    some(counters) => any grants.Readable.read_text(_, name) returned stat {
+    some(counters) => any Folder.read_text(_, name) returned stat {
       name == "cpu.stat" and states_counters(stat, counters)
     }
-    none => every grants.Readable.read_text(_, name) returned stat {
+    none => every Folder.read_text(_, name) returned stat {
       name != "cpu.stat" or not has_counters(stat)
     }
   }
@@ -72,8 +71,8 @@ spec fn are_counters_seen(seen: Counters?) -> Bool {
 
 // Whether the folder was missing, or had two different identities.
 spec fn was_seen_to_go() -> Bool {
-  any grants.Readable.stat returned found {
-    any grants.Readable.stat returned other {
+  any Folder.stat returned found {
+    any Folder.stat returned other {
       not (found is some(a) and other is some(b) and a.device == b.device and a.inode == b.inode)
     }
   }
@@ -81,14 +80,12 @@ spec fn was_seen_to_go() -> Bool {
 
 // Whether a file was missing, or cpu.stat had only the group's usage.
 spec fn was_seen_without_controller() -> Bool {
-  (any grants.Readable.read_text failed error { error.reason is :missing })
-    or any grants.Readable.read_text(_, name) returned text {
-      name == "cpu.stat" and has_only_usage(text)
-    }
+  (any Folder.read_text failed error { error.reason is :missing })
+    or any Folder.read_text(_, name) returned text { name == "cpu.stat" and has_only_usage(text) }
 }
 
 spec fn was_bad_text_read() -> Bool {
-  any grants.Readable.read_text(_, name) returned text {
+  any Folder.read_text(_, name) returned text {
     (name == "cpu.stat" and not has_counters(text))
       or (name == "cpu.max" and not is_v2_limit(text))
       or (name == "cpu.cfs_quota_us" and not is_quota(text, "-1"))
@@ -97,5 +94,5 @@ spec fn was_bad_text_read() -> Bool {
 }
 
 spec fn was_refused(error: io.Error) -> Bool {
-  grants.Readable.stat failed error or grants.Readable.read_text failed error
+  Folder.stat failed error or Folder.read_text failed error
 }

@@ -25,6 +25,22 @@ pub fn Tracker.new() -> Tracker uses nothing {
 
 // Reads the group, and reports what has changed since the last poll that succeeded.
 pub fn Tracker.poll(edit self, folder: grants.Readable) -> Report fails ReadError uses files.read {
+  claim never uses files except [Tracker.poll_folder]
+  claim before Tracker.poll_folder(tracker, group) {
+    tracker == old self and identical(group.grant, folder) and group.name == "."
+  }
+
+  claim Tracker.poll_folder.calls.size == 1
+  claim every Tracker.poll_folder(tracker) returned report {
+    succeeds and result == report and self == tracker
+  }
+
+  claim every Tracker.poll_folder(tracker) failed error { fails error and self == tracker }
+
+  @poll_folder(Folder { grant: folder })
+}
+
+fn Tracker.poll_folder(edit self, folder: Folder) -> Report fails ReadError {
   claim never uses files except [observe_group]
   claim before observe_group(handle, _) { identical(handle, folder) }
   claim observe_group.calls.size == 1
