@@ -1,0 +1,39 @@
+// Helps the tests that watch a tree of fake groups, whose top is /tree.
+
+import cpustat { Entry, FakeGroup, Limit, Watcher }
+import grants
+
+pub const unlimited = Limit { quota: :unlimited, period: 100ms }
+
+pub fn limit_of(quota: cpustat.PositiveTime, period: cpustat.PositiveTime = 100ms) -> Limit {
+  Limit { quota: :limited(quota), period }
+}
+
+pub fn poll(edit watcher: Watcher) -> List<Entry> { watcher.poll(grants.readable("/tree")) }
+
+pub fn entry_for(entries: [Entry], name: Str) -> Entry {
+  entries.first_where(entry => entry.name == name) else panic("the group has no entry")
+}
+
+// Returns a line such as "ci: 8/10" for a delta, "ci: first" or "ci: gone, unlisted".
+pub fn summary(entry: Entry) -> Text {
+  outcome: Text = match entry.outcome {
+    :report(report) => match report.change {
+      :delta(delta) => "{delta.throttled_periods}/{delta.periods}"
+      :baseline(reason) => reason.name
+    }
+    :failure(:gone) => "gone"
+    :failure(:no_controller) => "no_controller"
+    :failure(:malformed(_)) => "malformed"
+    :failure(:unreadable(_)) => "unreadable"
+  }
+
+  "{entry.name}: {outcome}{if entry.listing_error is none { "" } else { ", unlisted" }}"
+}
+
+// Creates groups below the top, each with half a processor.
+pub fn create_all(names: [Str]) -> Map<Text, FakeGroup> {
+  var groups = Map<Text, FakeGroup>()
+  for name in names { groups[name] = FakeGroup.create("/tree/{name}") }
+  groups
+}
