@@ -4,11 +4,12 @@ pub module
 
 import grants
 import io
+import system
 
 // An agent watches many groups, and one odd file mustn't bring it down.
 must not panic
 
-part snapshots, deltas, formats, parsing, folders, reads, tracking, searching, watching
+part snapshots, deltas, formats, parsing, folders, reads, tracking, searching, watching, ranking
 
 // The only files that are ever read. An agent can grant just these, with grants.readable_files.
 pub const file_names: List<Text> = [stat_file, v2_limit_file, v1_quota_file, v1_period_file]

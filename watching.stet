@@ -17,7 +17,8 @@ pub type Outcome = report(Report) | failure(ReadError)
 
 pub fn Watcher.new() -> Watcher uses nothing { Watcher {} }
 
-// Finds and reads every group in the tree. A group that has gone is reported once, and forgotten.
+// Finds and reads every group in the tree, and returns their entries with the most throttled first.
+// A group that has gone is reported once, and then forgotten.
 pub fn Watcher.poll(edit self, top: grants.Readable) -> List<Entry> uses files.read {
   found = find_groups(top, known: @trackers.keys())
   _ = @trackers.get_or_insert(top_name, Tracker.new())
@@ -34,7 +35,12 @@ pub fn Watcher.poll(edit self, top: grants.Readable) -> List<Entry> uses files.r
   }
 
   @trackers.retain((name, _) => outcomes.get(name) is not some(:failure(:gone)))
-  outcomes.map((name, outcome) => Entry { name, outcome, listing_error: found.get(name)?.error })
+  var entries = outcomes.map((name, outcome) => {
+    Entry { name, outcome, listing_error: found.get(name)?.error }
+  })
+
+  entries.sort_with((a, b) => a.comes_before(b))
+  entries
 }
 
 fn Tracker.outcome(edit self, folder: Folder) -> Outcome {

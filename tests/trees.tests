@@ -31,6 +31,8 @@ pub fn summary(entry: Entry) -> Text {
   "{entry.name}: {outcome}{if entry.listing_error is none { "" } else { ", unlisted" }}"
 }
 
+pub fn summaries(edit watcher: Watcher) -> List<Text> { poll(edit watcher).map(summary) }
+
 // Creates groups below the top, each with half a processor.
 pub fn create_all(names: [Str]) -> Map<Text, FakeGroup> {
   var groups = Map<Text, FakeGroup>()

@@ -1,0 +1,39 @@
+// Puts a poll's entries in order, worst first.
+
+part of cpustat
+
+fn Entry.comes_before(self, other: Entry) -> Bool {
+  if @outcome.section() != other.outcome.section() {
+    return @outcome.section() < other.outcome.section()
+  }
+
+  if @outcome.delta() is some(mine) and other.outcome.delta() is some(theirs) {
+    if mine.is_more_throttled(theirs) { return true }
+    if theirs.is_more_throttled(mine) { return false }
+    if mine.throttled_time != theirs.throttled_time {
+      return mine.throttled_time > theirs.throttled_time
+    }
+  }
+
+  // A name's text has an escape for each byte that isn't UTF-8, which would sort elsewhere.
+  system.raw_name_bytes(@name) < system.raw_name_bytes(other.name)
+}
+
+// Deltas come first, then baselines, and then failures.
+fn Outcome.section(self) -> Int {
+  match self {
+    :report(report) => if report.change is :delta(_) { 0 } else { 1 }
+    :failure(_) => 2
+  }
+}
+
+// Returns none for a baseline or a failure.
+pub fn Outcome.delta(self) -> Delta? uses nothing {
+  if self is :report(report) and report.change is :delta(delta) { delta } else { none }
+}
+
+// Compares throttle ratios as fractions, since two that differ can round to the same float.
+fn Delta.is_more_throttled(self, other: Delta) -> Bool {
+  i128(@throttled_periods) * max(other.periods, 1)
+    > i128(other.throttled_periods) * max(@periods, 1)
+}
