@@ -9,7 +9,8 @@ import system
 // An agent watches many groups, and one odd file mustn't bring it down.
 must not panic
 
-part snapshots, deltas, formats, parsing, folders, reads, tracking, searching, watching, ranking
+part snapshots, deltas, formats, parsing, folders, reads, tracking
+part searching, watching, ancestors, ranking
 
 // The only files that are ever read. An agent can grant just these, with grants.readable_files.
 pub const file_names: List<Text> = [stat_file, v2_limit_file, v1_quota_file, v1_period_file]

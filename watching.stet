@@ -10,6 +10,8 @@ pub data Entry {
   name: Text,  // Its path from the top, which is ".".
   outcome: Outcome,
   listing_error: io.Error?,  // If there is one, groups below it may be missing.
+  effective_quota: EffectiveQuota,
+  most_throttled_above: GroupDelta?,  // It's none if no group above has a ratio of more than zero.
 }
 
 // What the group would get from a Tracker of its own.
@@ -36,7 +38,13 @@ pub fn Watcher.poll(edit self, top: grants.Readable) -> List<Entry> uses files.r
 
   @trackers.retain((name, _) => outcomes.get(name) is not some(:failure(:gone)))
   var entries = outcomes.map((name, outcome) => {
-    Entry { name, outcome, listing_error: found.get(name)?.error }
+    Entry {
+      name,
+      outcome,
+      listing_error: found.get(name)?.error,
+      effective_quota: effective_quota(name, outcomes),
+      most_throttled_above: most_throttled_above(name, outcomes),
+    }
   })
 
   entries.sort_with((a, b) => a.comes_before(b))

@@ -33,6 +33,22 @@ pub fn summary(entry: Entry) -> Text {
 
 pub fn summaries(edit watcher: Watcher) -> List<Text> { poll(edit watcher).map(summary) }
 
+// Returns "unknown", "unlimited", or a line such as "50ms/100ms from ci".
+pub fn quota_of(entries: [Entry], name: Str) -> Text {
+  match entry_for(entries, name).effective_quota {
+    :unknown => "unknown"
+    :unlimited => "unlimited"
+    :limited(found) => "{found.quota}/{found.period} from {found.name}"
+  }
+}
+
+// Returns "none", or a line such as "ci: 80/100, 4s".
+pub fn above(entries: [Entry], name: Str) -> Text {
+  found = entry_for(entries, name).most_throttled_above else return "none"
+  delta = found.delta
+  "{found.name}: {delta.throttled_periods}/{delta.periods}, {delta.throttled_time}"
+}
+
 // Creates groups below the top, each with half a processor.
 pub fn create_all(names: [Str]) -> Map<Text, FakeGroup> {
   var groups = Map<Text, FakeGroup>()
