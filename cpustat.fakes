@@ -78,6 +78,7 @@ pub fn FakeGroup.reset_counters(edit self) fails ReadError {
 }
 
 // Removes the folder and all that's in it. Only a group's own `recreate` brings it back.
+// A package can't reach the fake disk's links, so a test that has made any here removes them first.
 pub fn FakeGroup.delete(edit self) {
   Fs.files.retain((name, _) => not name.starts_with("{@path}/"))
   Fs.folders.retain((name, _) => name != @path and not name.starts_with("{@path}/"))
