@@ -1,0 +1,178 @@
+// Checks a watcher against a plain model, which polls each group alone with a grant of its own.
+
+import cpustat {
+  EffectiveQuota, Entry, FakeGroup, GroupDelta, GroupQuota, Outcome, Tracker, Watcher,
+}
+import file_details
+import grants
+import io
+import system { Disk, FakeDisk, Fs }
+import unix { FileControl, FileInfo }
+import ./trees { limit_of, poll, unlimited }
+
+with Fs, Disk, FileInfo, FileControl = FakeDisk.new()
+
+// Each comes after those above it.
+table Place | label: Str | above: [Str] {
+  top       | "."        | []
+  dash      | "-"        | ["."]
+  a         | "a"        | ["."]
+  ab        | "a/b"      | [".", "a"]
+  abc       | "a/b/c"    | [".", "a", "a/b"]
+  ad        | "a/d"      | [".", "a"]
+  beside    | "a-b"      | ["."]
+}
+
+fn Place.path(self) -> Path {
+  system.any_path(if self == :top { "/tree" } else { "/tree/{@label}" })
+}
+
+type Small = Int where 0 <= it <= 2
+
+type Action =
+  | run(Small, Small, Small)  // free periods, throttled periods, and seconds throttled
+  | set_limit(Small, Small)   // the quota, where 0 is unlimited, and the period
+  | reset
+  | delete
+  | recreate
+  | spoil_limit
+  | remove_limit
+  | set_listable(Bool)
+
+fn act(edit group: FakeGroup, place: Place, action: Action) {
+  if action != :recreate and not Fs.files.has("{group.path}/cgroup.procs") { return }
+  match action {
+    :run(free, throttled, seconds) => group.run(free + throttled, throttled, seconds * 1s)
+    :set_limit(quota, period) => {
+      group.set_limit(if quota == 0 { unlimited } else { limit_of(quota * 1s, (period + 1) * 1s) })
+    }
+    :reset => group.reset_counters()
+    :delete => group.delete()
+    :recreate => group.recreate()
+    :spoil_limit => Fs.write_file("{group.path}/cpu.max", "oops")
+    :remove_limit => _ = Fs.files.swap_remove("{group.path}/cpu.max")
+    :set_listable(is_listable) => {
+      file_details.chmod(place.path(), if is_listable { 0o755 } else { 0o311 })
+    }
+  }
+}
+
+// The numbers here are small, so floats are exact enough to tell them apart.
+fn ratio(outcome: Outcome) -> F64 {
+  if outcome is :report(cpustat.Report { change: :delta(delta), .. }) {
+    delta.throttle_ratio()
+  } else {
+    0.0
+  }
+}
+
+fn expected_quota(deepest_first: [(Text, Outcome)]) -> EffectiveQuota {
+  var has_snapshot = false, quotas = List<GroupQuota>()
+  for (name, outcome) in deepest_first {
+    match outcome {
+      :failure(error) => if error != :no_controller { return :unknown }
+      :report(report) => {
+        has_snapshot = true
+        if report.snapshot.limit is cpustat.Limit { quota: :limited(quota), period } {
+          quotas.push(GroupQuota { name, quota, period })
+        }
+      }
+    }
+  }
+
+  if quotas.min_by(found => found.processors()) is some(least) { return :limited(least) }
+  if has_snapshot { :unlimited } else { :unknown }
+}
+
+fn expected_above(deepest_first: [(Text, Outcome)]) -> GroupDelta? {
+  (name, outcome) = try deepest_first.max_by(group => ratio(group.1))
+  if ratio(outcome) > 0.0 { GroupDelta { name, delta: try outcome.delta() } } else { none }
+}
+
+fn sort_key(entry: Entry) -> (Int, F64, Int, Text) {
+  match entry.outcome {
+    :report(report) => match report.change {
+      :delta(delta) => (0, 1.0 - delta.throttle_ratio(), -delta.throttled_time.ms(), entry.name)
+      :baseline(_) => (1, 0.0, 0, entry.name)
+    }
+    :failure(_) => (2, 0.0, 0, entry.name)
+  }
+}
+
+fn expected_entries(edit known: Map<Place, Tracker>) -> List<Entry> {
+  var entries = List<Entry>(), outcomes = Map<Text, Outcome>(), listed = Set<Text>()
+  for place in Place.all {
+    folder = grants.readable(place.path())
+    exists = folder.exists(".")
+    is_found = place.above.last() is not some(parent) or (exists and listed.has(parent))
+    if not is_found and not known.has(place) { continue }
+
+    edit tracker = known.get_or_insert(place, Tracker.new())
+    outcome = Outcome.report(tracker.poll(folder)) catch error { Outcome.failure(error) }
+    if not exists { _ = known.swap_remove(place) }
+    outcomes[place.label] = outcome
+
+    is_listable = (folder.list_names(".").size >= 0) catch _ { false }
+    if is_listable { listed.add(place.label) }
+    above = place.above.reversed().map(name => (Text(name), outcomes[name]))
+    entries.push(Entry {
+      name: place.label,
+      outcome,
+      listing_error: if exists and not is_listable {
+        io.Error { path: place.label, reason: :denied }
+      } else {
+        none
+      },
+      effective_quota: expected_quota([(Text(place.label), outcome)] + above),
+      most_throttled_above: expected_above(above),
+    })
+  }
+
+  entries.sorted_by(sort_key)
+}
+
+fn create_groups() -> List<FakeGroup> {
+  var groups = List<FakeGroup>()
+  for place in Place.all { groups.push(FakeGroup.create(place.path().display())) }
+  groups
+}
+
+type Round = List<(Place, Action)> where it.size <= 8
+type Rounds = List<Round> where it.size <= 8
+
+test "a watcher agrees with polling each group alone" (rounds: Rounds) {
+  set_time_limit(120s)
+  var groups = create_groups(), watcher = Watcher.new(), known = Map<Place, Tracker>()
+  expect poll(edit watcher) == expected_entries(edit known)
+  for round in rounds {
+    for (place, action) in round { act(edit groups[Int(place)], place, action) }
+    expect poll(edit watcher) == expected_entries(edit known)
+  }
+}
+
+test "whatever fails, no group is lost or called gone, and no quota is overstated" {
+  set_time_limit(120s)
+  var groups = create_groups(), watcher = Watcher.new()
+  groups[Int(Place.top)].set_limit(unlimited)
+  groups[Int(Place.a)].set_limit(limit_of(10ms))
+  groups[Int(Place.abc)].set_limit(unlimited)
+  sound = poll(edit watcher)
+  for edit group in groups { group.run(periods: 4, throttled_periods: 1) }
+
+  var faulty = List<Entry>()
+  simulate(() => { faulty = poll(edit watcher) })
+  later = poll(edit watcher)
+  expect faulty.size == sound.size
+  for before in sound {
+    entry = trees.entry_for(faulty, before.name)
+    expect entry.effective_quota == before.effective_quota or entry.effective_quota == :unknown
+
+    // The periods that it ran are reported once, by the first poll that could read it.
+    next = trees.entry_for(later, before.name).outcome.delta()?.periods
+    if entry.outcome is :failure(error) {
+      expect error is :unreadable(_) and next == 4
+    } else {
+      expect entry.outcome.delta()?.periods == 4 and next == 0
+    }
+  }
+}
