@@ -10,7 +10,7 @@ import system
 must not panic
 
 part snapshots, deltas, formats, parsing, folders, reads, tracking
-part searching, watching, ancestors, ranking
+part searching, watching, ancestors, ranking, tree_rules, proofs/fractions
 
 // The only files that are ever read. An agent can grant just these, with grants.readable_files.
 pub const file_names: List<Text> = [stat_file, v2_limit_file, v1_quota_file, v1_period_file]

@@ -2,7 +2,19 @@
 
 part of cpustat
 
+fn sort_worst_first(edit entries: List<Entry>) {
+  claim is_permutation(entries, old entries)
+  claim every i in 0..entries.size {
+    every j in 0..i { not is_ahead(entries[i], entries[j]) }
+  }
+
+  proof entries_can_be_sorted(entries)
+  entries.sort_with((a, b) => a.comes_before(b))
+}
+
 fn Entry.comes_before(self, other: Entry) -> Bool {
+  claim result == is_ahead(self, other)
+
   if @outcome.section() != other.outcome.section() {
     return @outcome.section() < other.outcome.section()
   }
@@ -34,6 +46,8 @@ pub fn Outcome.delta(self) -> Delta? uses nothing {
 
 // Compares throttle ratios as fractions, since two that differ can round to the same float.
 fn Delta.is_more_throttled(self, other: Delta) -> Bool {
+  claim result == (ratio_lead(self, other) > 0)
+
   i128(@throttled_periods) * max(other.periods, 1)
     > i128(other.throttled_periods) * max(@periods, 1)
 }

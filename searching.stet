@@ -28,8 +28,30 @@ fn find_groups(top: grants.Readable, known: [Text]) -> Map<Text, Listing> {
 
 // Returns this name and those above it, such as "ci/build", "ci" and ".".
 fn names_up_from(name: Str) -> List<Str> {
+  claim every step in result { is_at_or_above(step, name) }
+  claim every other: Text {
+    if is_at_or_above(other, name) { result.has(other) }
+  }
+
+  claim every i in 0..result.size {
+    every j in 0..i { depth_of(result[j]) > depth_of(result[i]) }
+  }
+
   var names = List<Str>(), rest = name
   while rest != top_name {
+    invariant is_at_or_above(rest, name)
+    invariant every step in names {
+      is_at_or_above(step, name) and depth_of(step) > depth_of(rest)
+    }
+
+    invariant every i in 0..names.size {
+      every j in 0..i { depth_of(names[j]) > depth_of(names[i]) }
+    }
+
+    invariant every other: Text {
+      if is_at_or_above(other, name) { names.has(other) or is_at_or_above(other, rest) }
+    }
+
     names.push(rest)
     (parent, child) = rest.cut_last('/')
     if child is none { break }

@@ -47,7 +47,7 @@ pub fn Watcher.poll(edit self, top: grants.Readable) -> List<Entry> uses files.r
     }
   })
 
-  entries.sort_with((a, b) => a.comes_before(b))
+  sort_worst_first(edit entries)
   entries
 }
 
