@@ -29,6 +29,9 @@ fn GroupQuota.allows_less(self, other: GroupQuota) -> Bool {
 
 fn effective_quota(name: Str, outcomes: Map<Text, Outcome>) -> EffectiveQuota {
   claim is_effective_quota(result, name, outcomes)
+  claim every other, outcome in outcomes {
+    if is_at_or_above(other, name) { respects(result, outcome) }
+  }
 
   var effective: EffectiveQuota = :unknown
   steps = names_up_from(name)

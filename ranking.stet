@@ -4,9 +4,7 @@ part of cpustat
 
 fn sort_worst_first(edit entries: List<Entry>) {
   claim is_permutation(entries, old entries)
-  claim every i in 0..entries.size {
-    every j in 0..i { not is_ahead(entries[i], entries[j]) }
-  }
+  claim is_worst_first(entries)
 
   proof entries_can_be_sorted(entries)
   entries.sort_with((a, b) => a.comes_before(b))

@@ -8,6 +8,15 @@ type Listing { subfolders: List<Text> = [], error: io.Error? = none }
 // Returns the listing of each folder in the tree, by name. A group that's `known` is left out only
 // if it, or a folder above it, was found to be missing.
 fn find_groups(top: grants.Readable, known: [Text]) -> Map<Text, Listing> {
+  claim never uses files except [
+    grants.Readable.list,
+    grants.Readable.list_names,
+    grants.Readable.stat,
+  ]
+  claim before grants.Readable.list(grant, _) { identical(grant, top) }
+  claim before grants.Readable.list_names(grant, _) { identical(grant, top) }
+  claim before grants.Readable.stat(grant, _) { identical(grant, top) }
+
   var found = Map<Text, Listing>()
   search_if_folder(top, top_name, edit found)
   for name in known {

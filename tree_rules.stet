@@ -109,3 +109,44 @@ spec fn is_ahead(a: Entry, b: Entry) -> Bool {
     }
   }
 }
+
+spec fn is_worst_first(entries: [Entry]) -> Bool {
+  every i in 0..entries.size {
+    every j in 0..i { not is_ahead(entries[i], entries[j]) }
+  }
+}
+
+spec fn has_distinct_names(entries: [Entry]) -> Bool {
+  every i in 0..entries.size {
+    every j in 0..i { entries[i].name != entries[j].name }
+  }
+}
+
+// Whether every outcome has an entry, and every entry says what this poll found.
+spec fn are_entries_for(
+  entries: [Entry],
+  all: Map<Text, Outcome>,
+  found: Map<Text, Listing>,
+) -> Bool {
+  (every name, _ in all { entries.any(entry => entry.name == name) }) and every entry in entries {
+    all.get(entry.name) == entry.outcome
+      and entry.listing_error == found.get(entry.name)?.error
+      and is_effective_quota(entry.effective_quota, entry.name, all)
+      and is_most_throttled_above(entry.most_throttled_above, entry.name, all)
+  }
+}
+
+// Whether this effective quota promises no more than is known to be allowed by a group that had
+// this outcome.
+spec fn respects(effective: EffectiveQuota, outcome: Outcome) -> Bool {
+  match outcome {
+    :failure(error) => effective is :unknown or error is :no_controller
+    :report(report) => match (effective, report.snapshot.limit.quota) {
+      (:unknown, _) | (_, :unlimited) => true
+      (:unlimited, :limited(_)) => false
+      (:limited(found), :limited(quota)) => found.quota.micros()
+          * report.snapshot.limit.period.micros()
+        <= quota.micros() * found.period.micros()
+    }
+  }
+}
