@@ -53,10 +53,6 @@ fn names_up_from(name: Str) -> List<Str> {
       is_at_or_above(step, name) and depth_of(step) > depth_of(rest)
     }
 
-    invariant every i in 0..names.size {
-      every j in 0..i { depth_of(names[j]) > depth_of(names[i]) }
-    }
-
     invariant every other: Text {
       if is_at_or_above(other, name) { names.has(other) or is_at_or_above(other, rest) }
     }
