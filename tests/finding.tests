@@ -79,6 +79,14 @@ test "groups that can't be looked at aren't gone, and keep their baselines" {
   expect by_name(edit watcher) == [".: 0/0", "a: 0/0", "a/b: 1/4"]
 }
 
+test "a group that its parent's listing leaves out is gone, even if its name can't be looked up" {
+  var groups = create_all([".", "a"]), watcher = Watcher.new()
+  _ = poll(edit watcher)
+  groups["a"].delete()
+  Fs.denied.push("/tree/a")
+  expect by_name(edit watcher) == [".: 0/0", "a: gone"]
+}
+
 test "a name that can't be looked up doesn't hide the groups beside it" {
   _ = create_all([".", "a", "b", "c"])
   file_details.make_symlink("a", "/tree/link")
