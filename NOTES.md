@@ -62,10 +62,12 @@
 - If a name in a folder can't be looked up, it might be a group, so the folder's entry has that error
   as its listing's. The other names are still searched.
 - The system refuses a path of more than about 4,000 bytes. A group that far below the top is
-  `unreadable`, and has a listing's error.
+  `unreadable` and has a listing's error, and those below it aren't found.
 - The effective quota goes by the group and those above it, in this poll. It's unknown if one failed,
   other than with `no_controller`, or none gave a snapshot. Otherwise it's the quota that allows the
   fewest processors, and on a tie the deepest, or unlimited if none has a quota.
+- A folder that lacks any of its files has `no_controller`, so it doesn't count toward an effective
+  quota, even if it has a quota file. The kernel makes no such group.
 - The most throttled group above has the highest ratio of those with a delta, and on a tie is the
   deepest. There's none if no ratio is above zero.
 - Deltas come first: by ratio and then time throttled, highest first, and then by name. Baselines follow
@@ -76,3 +78,4 @@
 ### Fakes
 - A fake group can't be at / or at the working folder. Nor can it be read below /dev, where the fake
   disk's files are devices.
+- A fake group without a controller can be told to run or given a limit, and never shows either.

@@ -3,7 +3,7 @@
 A package that tells a monitoring agent how much a group of processes is being throttled by its
 processor quota. It reads a Linux control group's folder, of version 1 or 2, and turns successive
 snapshots into deltas and ratios. When the group is recreated or a counter goes backward, it starts a
-new baseline instead.
+new baseline instead. It can also watch a whole tree of groups, and list the worst first.
 
 ## Using it
 Add it with `stet add DIR ops/cpustat`, and write `may use files.read` below its entry in your
@@ -35,8 +35,48 @@ fn is_starved(edit tracker: cpustat.Tracker) -> Bool {
 | `:baseline(reason)` | No delta, because of `:first`, `:recreated`, `:counter_reset` or `:inconsistent` |
 | `ReadError` | Why a read failed: `:gone`, `:no_controller`, `:malformed(field)` or `:unreadable(error)`. Keep polling with the same tracker |
 
+A `Tracker` ignores the groups above its own, so a job that its parent holds back looks unthrottled.
+
+## Watching a tree
+A `Watcher` finds and polls the top folder and every folder below it, as jobs come and go.
+
+```stet
+// Keep one watcher for the tree, made by cpustat.Watcher.new(), and call this on a timer.
+// It can't fail, since each group's entry has its own failure.
+fn starved_groups(edit watcher: cpustat.Watcher) -> List<Text> {
+  var names = List<Text>()
+  for entry in watcher.poll(grants.readable("/sys/fs/cgroup")) {
+    if entry.listing_error is some(error) { Log.line("groups may be missing: {error}") }
+    own = entry.outcome.delta()?.throttle_ratio() else 0.0
+    above = entry.most_throttled_above?.delta.throttle_ratio() else 0.0
+    if own > 0.25 or above > 0.25 { names.push(entry.name) }
+  }
+
+  names
+}
+```
+
+**Grant the whole top folder,** with `grants.readable`. A grant from `grants.readable_files` hides the
+folders below it, with no error. **Quotas above the top aren't seen,** and nor is throttling there, so
+grant the highest folder that matters.
+
+| An `Entry`'s field | What it holds |
+|-|-|
+| `name` | The group's path from the top, such as `ci/build`. The top is `.` |
+| `outcome` | `:report(report)` or `:failure(error)`, as from a `Tracker` of its own. `delta()` is its delta, if it has one |
+| `listing_error` | Why the folder couldn't be listed, if so. Groups below it may be missing, but known ones are still polled |
+| `effective_quota` | `:limited(found)`, for the quota at or above it that allows the fewest processors, with its `quota`, `period`, `processors()` and the `name` of the group that sets it. Otherwise `:unlimited`, or `:unknown` if one of those groups couldn't be read or none has a controller |
+| `most_throttled_above` | The `name` and `delta` of the group above it with the highest throttle ratio, if one is above zero |
+
+Entries with a delta come first, by throttle ratio, then time throttled, then name. Baselines follow by
+name, and then failures. A group that has gone is reported as `:gone` once, and then forgotten. Links
+below the top are neither followed nor reported. A poll of 10,000 groups with 60 files each took about
+1.4 s and 16 MB on an ordinary disk.
+
+## The demo
 demo/main.stet is a whole agent. Build it with `stet build demo/main.stet -o tmp/demo`, and run
-`tmp/demo --polls 3 FOLDER` on the folders of one or more groups.
+`tmp/demo --polls 3 FOLDER` on the folders of one or more groups. `tmp/demo --tree --entries 5 FOLDER`
+watches a tree, and prints the first five entries of each poll.
 
 ## Testing your alerts
 A test that says `with cpustat` gets a fake disk, where `FakeGroup` makes group folders at their usual
@@ -54,9 +94,24 @@ test "a starved build raises an alert, and a recreated one doesn't" with cpustat
 }
 ```
 
-`create` also takes a `limit` and a `version`, and a group has `set_limit`, `reset_counters` and
-`delete`. Deleting or recreating a group deletes those below it, and changing a deleted group fails
-with `:gone`.
+`create` also takes a `limit`, a `version` and `has_controller`, and a group has `set_limit`,
+`reset_counters` and `delete`. Deleting or recreating a group deletes those below it, and changing a
+deleted group fails with `:gone`. To make a tree, create each parent before its children.
+
+```stet
+test "a job is starved when its parent is" with cpustat {
+  var ci = cpustat.FakeGroup.create("/sys/fs/cgroup/ci"), watcher = cpustat.Watcher.new()
+  _ = cpustat.FakeGroup.create("/sys/fs/cgroup/ci/build")
+  expect starved_groups(edit watcher).is_empty()
+  ci.run(periods: 10, throttled_periods: 9)
+  expect starved_groups(edit watcher) == ["ci", "ci/build"]
+}
+```
+
+A package isn't allowed to set modes or touch links, even on a fake disk, so your test does that
+itself. Write `with Fs, Disk, FileInfo, FileControl = FakeDisk.new()` in place of `with cpustat`, as
+tests/stories.tests does. `file_details.chmod(path, 0o311)` then stops a fake group from being listed.
+Remove any link that you make in a group before you delete or recreate it, or the link stays.
 
 ## What's proved
 Reading a group:
@@ -70,7 +125,8 @@ Reading a group:
 - It's only `:malformed` if a file's text is bad, and only `:unreadable` with an error that the folder
   gave. So a group with sound files that can be read always gives a snapshot.
 - A read changes no file. It asks the granted folder only for its identity, cpu.stat, and the quota
-  files of the group's version, each file at most once.
+  files of the group's version, each file at most once. Below a watcher's top, it first checks that
+  each isn't a link, and refuses one that is as `:unreadable`, unless the group has gone.
 - Nothing in a group's files can make the package panic.
 
 Comparing snapshots:
@@ -89,12 +145,25 @@ Tracking a group:
   Otherwise it's a `:counter_reset` if one read a counter that had gone backward, or failed with
   `:no_controller`. Any other is compared with the snapshot before.
 
+Watching a tree:
+- The top, each group that the watcher knew and each that its search found have exactly one entry, and
+  nothing else has one. The search itself is only tested.
+- Each group that was found is polled once, by its own tracker, and its entry has that poll's report or
+  failure. Any other is `:gone`. The watcher then keeps exactly the groups that aren't `:gone`.
+- The effective quota and the most throttled group above follow the rules above, from this poll's
+  entries alone. Quotas and ratios are compared exactly, and on a tie the deepest group wins.
+- An effective quota is `:unknown` if the entry of a group at or above it is a failure other than
+  `:no_controller`. Otherwise it never allows more than any of their snapshots does.
+- The entries are in the order above.
+- A poll changes no file, asks only the grant that it's given, and can't panic.
+
 ### Where the proofs stop
 They start from the answers that the granted folder gives, and assume that Stet's standard library
 keeps its claims. formats.stet says what a file's text means. That it matches what the kernel writes
 isn't proved, and nor is it that a recreated group gets a new device or inode. Some resets and
 recreations are missed, and NOTES.md says which. The files are read one after another, so in version 1
-a snapshot can pair an old quota with a new period.
+a snapshot can pair an old quota with a new period. So are a tree's groups, and a link that replaces a
+folder during a poll can be followed in that poll, though never out of the top.
 
 Memory isn't covered, since each file is read whole. The kernel's are small, but if others can write
 to the folder, limit their size with `grants.readable_files`, and see its warning about links.
@@ -105,5 +174,8 @@ The grant refuses a link out of the folder, on every read. A script tests that o
 ## What's only tested
 - Which file and field a `:malformed` failure names, and the wording of each failure.
 - That a grant of just `file_names` is enough.
+- Finding a tree's groups: that every folder is found and no link is, which entries get a listing's
+  error, and that a known group is only left out of the search if it's missing. Tests compare a
+  watcher with a model that polls each group alone, and a script watches 10,000 groups on a real disk.
 - The demo and the fake groups. Like the other tests, they follow the kernel's formats, but no test
   makes a real control group.

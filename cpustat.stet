@@ -1,4 +1,4 @@
-// Tells how much a Linux control group is being throttled by its processor quota.
+// Tells how much a Linux control group, or each in a tree, is throttled by its processor quota.
 
 pub module
 
@@ -12,7 +12,8 @@ must not panic
 part snapshots, deltas, formats, parsing, folders, reads, tracking
 part searching, watching, ancestors, ranking, tree_rules, proofs/fractions
 
-// The only files that are ever read. An agent can grant just these, with grants.readable_files.
+// The only files that are ever read. For one group, an agent can grant just these, with
+// grants.readable_files. Such a grant would hide a tree's groups from a Watcher.
 pub const file_names: List<Text> = [stat_file, v2_limit_file, v1_quota_file, v1_period_file]
 
 pub type ReadError =
