@@ -71,7 +71,7 @@ grant the highest folder that matters.
 Entries with a delta come first, by throttle ratio, then time throttled, then name. Baselines follow by
 name, and then failures. A group that has gone is reported as `:gone` once, and then forgotten. Links
 below the top are neither followed nor reported. A poll of 10,000 groups with 60 files each took about
-1.4 s and 16 MB on an ordinary disk.
+1.5 s and 18 MB on an ordinary disk.
 
 ## The demo
 demo/main.stet is a whole agent. Build it with `stet build demo/main.stet -o tmp/demo`, and run
