@@ -1,11 +1,11 @@
 # Notes
 
 ## Open questions
-- **What if a group's file, such as cpu.max, is a link?** A watcher should follow no link below the
-  top, and should also give what the group would get alone. Alone, a link is followed if it stays in
-  the group's folder, and is denied if it leaves. A grant doesn't show where a link leads, so below the
-  top a watcher denies both kinds. The top's own files are read just as they are alone. The kernel
-  makes no such links.
+- **Should a long delta reach back past a baseline?** As asked for, it goes back a whole window, or to
+  the group's first snapshot. Across a reset or a recreation that would break rules 1 to 3, so every
+  baseline has no long delta, and starts the window again. That includes an `inconsistent` one, which
+  may be a reset. If it was only a period caught half counted, an alert that waits for a full window is
+  quiet for that many polls, for nothing.
 
 ## Rules that must always hold
 1. No delta is ever negative, and each is exactly how much its counter grew.
@@ -19,6 +19,11 @@
    failure that it would get alone, whatever happens to the others.
 8. An effective quota is never called unlimited, or more than a group at or above it allows, because
    that group couldn't be read.
+9. A long delta is exactly how much each counter grew over the polls that it says it covers. Rules 1
+   to 3 hold for it too.
+10. The window that I choose changes nothing else in a report or an entry, and no file is read more
+    often.
+11. However long an agent runs, what's kept for a group doesn't grow beyond its window.
 
 ## Other rules
 ### One group
@@ -49,9 +54,21 @@
 - That baseline's reason is `first` if no poll has succeeded yet, `recreated` if the group was gone or
   had a new identity, and otherwise `counter_reset`.
 
+### Long deltas
+- A window is from 1 to 1,000 polls, and is 1 unless one is chosen. In a tree, each group fills its own.
+- A report has a long delta exactly when it has a delta. It's the growth since the snapshot a window
+  ago, or since the latest baseline if that's nearer.
+- Only polls that gave a snapshot count, so after failed polls a full window covers more time.
+- A reset or a recreation that's missed, as above, makes every long delta that spans it too small.
+- The order of a tree's entries and the most throttled group above go by the latest poll's deltas.
+- With `--window`, even of 1, the demo prints ALERT only beside a long delta that fills the window and
+  has a ratio of 0.25 or more. So there's none beside the most throttled group above.
+
 ### A tree
 - The top and every folder below it is a group, named by its path from the top. The top is ".", and
   always has an entry. Links below it are neither followed nor reported.
+- Below the top, a group's file that's a link is denied, wherever it leads. That's a limit of rule 7,
+  which the owner has accepted: alone, and at the top, a link that stays in the folder is followed.
 - Each group's files are read once in a poll. A failure names a file as it would alone, such as
   "cpu.max". A listing's error has the path from the top.
 - A known group that's no longer a folder is `gone`, once, and is then forgotten. So are those below
