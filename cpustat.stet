@@ -9,7 +9,7 @@ import system
 // An agent watches many groups, and one odd file mustn't bring it down.
 must not panic
 
-part snapshots, deltas, formats, parsing, folders, reads, tracking
+part snapshots, deltas, long_deltas, formats, parsing, folders, reads, tracking
 part searching, watching, ancestors, ranking, tree_rules, proofs/fractions
 
 // The only files that are ever read. For one group, an agent can grant just these, with

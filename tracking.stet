@@ -2,9 +2,10 @@
 
 part of cpustat
 
-// Remembers a group's last snapshot. Use one for each group.
+// Remembers a group's last snapshot, and its counters over a window. Use one for each group.
 pub type Tracker {
   previous: Snapshot? = none,
+  history: History = History { window: 1 },
 
   // The last counters that any poll has read, even one that then failed.
   latest_counters: Counters = no_counts,
@@ -15,12 +16,17 @@ pub type Tracker {
   was_reset: Bool = false,
 }
 
-pub data Report { snapshot: Snapshot, change: Change }
+pub data Report {
+  snapshot: Snapshot,
+  change: Change,
+  long_delta: LongDelta? = none,  // It's none if the change is a baseline.
+}
 
-pub fn Tracker.new() -> Tracker uses nothing {
+// `window` is how many polls a long delta goes back.
+pub fn Tracker.new(window: Window = 1) -> Tracker uses nothing {
   claim result.previous is none
 
-  Tracker {}
+  Tracker { history: History { window } }
 }
 
 // Reads the group, and reports what has changed since the last poll that succeeded.
@@ -51,7 +57,8 @@ fn Tracker.poll_folder(edit self, folder: Folder) -> Report fails ReadError {
     last observe_group returned snapshot
       and result.snapshot == snapshot
       and result.change == (old self).change_to(snapshot)
-      and self == Tracker { previous: snapshot, latest_counters: snapshot.counters }
+      and self
+        == Tracker { previous: snapshot, history: @history, latest_counters: snapshot.counters }
   }
 
   claim every observe_group(_, seen) failed error { self == (old self).after_failure(error, seen) }
@@ -71,8 +78,15 @@ fn Tracker.poll_folder(edit self, folder: Folder) -> Report fails ReadError {
   }
 
   change = @change_to(snapshot)
-  self = Tracker { previous: snapshot, latest_counters: snapshot.counters }
-  Report { snapshot, change }
+
+  // Any baseline may follow a reset, even an inconsistent one, so no long delta reaches past it.
+  if change is :baseline(_) { @history.counters.clear() }
+  long_delta = @history.add(snapshot.counters)
+  @previous = snapshot
+  @latest_counters = snapshot.counters
+  @was_gone = false
+  @was_reset = false
+  Report { snapshot, change, long_delta }
 }
 
 // Keeps the baseline, and adds each sign of a break that a failed poll has seen.

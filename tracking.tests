@@ -221,3 +221,13 @@ test "every break that a poll could see is reported, and no other, whichever pol
     events.clear()
   }
 }
+
+test "a tracker keeps no more than its window, however long it runs" {
+  window = each(1, 2, 7)
+  var tracker = Tracker.new(window)
+  for polls in 1..=30 {
+    write_group(polls)
+    _ = tracker.next_change()
+    expect tracker.history.counters.size == min(polls, window)
+  }
+}

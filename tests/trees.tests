@@ -49,6 +49,17 @@ pub fn above(entries: [Entry], name: Str) -> Text {
   "{found.name}: {delta.throttled_periods}/{delta.periods}, {delta.throttled_time}"
 }
 
+// Returns a line such as "40, 15, 3s", for the periods, throttled periods and time throttled.
+pub fn growth(delta: cpustat.Delta) -> Text {
+  "{delta.periods}, {delta.throttled_periods}, {delta.throttled_time}"
+}
+
+// Returns "none", or a line such as "40, 15, 3s over 3".
+pub fn long_growth(report: cpustat.Report) -> Text {
+  long = report.long_delta else return "none"
+  "{growth(long.delta)} over {long.polls}"
+}
+
 // Creates groups below the top, each with half a processor.
 pub fn create_all(names: [Str]) -> Map<Text, FakeGroup> {
   var groups = Map<Text, FakeGroup>()

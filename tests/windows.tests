@@ -1,0 +1,134 @@
+// Checks the long deltas that a window gives.
+
+import cpustat { FakeGroup, Report, Tracker }
+import grants
+import system { Fs }
+import ./trees { growth, limit_of, long_growth, unlimited }
+
+with cpustat
+
+fn poll(edit tracker: Tracker) -> Report { tracker.poll(grants.readable("/group")) }
+
+fn own_growth(report: Report) -> Text {
+  match report.change {
+    :delta(delta) => growth(delta)
+    :baseline(reason) => reason.name
+  }
+}
+
+test "a window fills, slides, and empties when the group is idle" {
+  var group = FakeGroup.create("/group"), tracker = Tracker.new(window: 3)
+  expect poll(edit tracker).long_delta is none
+  for (periods, throttled, time, long, ratio) in [
+    (10, 10, 1s, "10, 10, 1s over 1", 1.0),
+    (10, 0, 0s, "20, 10, 1s over 2", 0.5),
+    (20, 5, 2s, "40, 15, 3s over 3", 0.375),
+    (10, 0, 0s, "40, 5, 2s over 3", 0.125),
+    (0, 0, 0s, "30, 5, 2s over 3", 5.0 / 30.0),
+    (0, 0, 0s, "10, 0, 0s over 3", 0.0),
+    (0, 0, 0s, "0, 0, 0s over 3", 0.0),
+  ] {
+    group.run(periods, throttled, time)
+    report = poll(edit tracker)
+    expect own_growth(report) == "{periods}, {throttled}, {time}"
+    expect long_growth(report) == long
+    expect report.long_delta?.delta.throttle_ratio() == ratio
+  }
+}
+
+test "if no window is chosen, a long delta is the poll's own" {
+  var group = FakeGroup.create("/group"), tracker = Tracker.new()
+  _ = poll(edit tracker)
+  for throttled in [4, 1] {
+    group.run(10, throttled, 1s)
+    report = poll(edit tracker)
+    expect own_growth(report) == "10, {throttled}, 1s"
+    expect long_growth(report) == "10, {throttled}, 1s over 1"
+  }
+}
+
+test "a failed poll takes no place in the window, and loses nothing from it" {
+  var group = FakeGroup.create("/group"), tracker = Tracker.new(window: 2)
+  _ = poll(edit tracker)
+  group.run(10, 2, 1s)
+  _ = poll(edit tracker)
+  group.run(10, 4, 1s)
+  Fs.write_file("/group/cpu.max", "oops")
+  expect poll(edit tracker) fails :malformed(_)
+
+  group.set_limit(limit_of(50ms))
+  group.run(10, 6, 1s)
+  report = poll(edit tracker)
+  expect own_growth(report) == "20, 10, 2s"
+  expect long_growth(report) == "30, 12, 3s over 2"
+  expect report.long_delta?.delta.throttle_ratio() == 0.4
+}
+
+test "a change of quota makes no difference to a long delta" {
+  var group = FakeGroup.create("/group"), tracker = Tracker.new(window: 2)
+  _ = poll(edit tracker)
+  group.run(10, 10, 1s)
+  _ = poll(edit tracker)
+  group.set_limit(unlimited)
+  report = poll(edit tracker)
+  expect report.snapshot.limit.quota == :unlimited
+  expect own_growth(report) == "0, 0, 0s"
+  expect long_growth(report) == "10, 10, 1s over 2"
+}
+
+type Break = recreation | reset | reset_in_failed_poll | lost_controller | unseen_reset
+
+// Each break leaves counters that have passed the window's oldest, so subtracting wouldn't show it.
+test "every baseline has no long delta, and starts the window again" {
+  var group = FakeGroup.create("/group"), tracker = Tracker.new(window: 3)
+  _ = poll(edit tracker)
+  group.run(100, 10, 1s)
+  _ = poll(edit tracker)
+  reason = match each(Break.all) {
+    :recreation => {
+      group.recreate()
+      group.run(200, 20, 2s)
+      "recreated"
+    }
+    :reset => {
+      group.reset_counters()
+      group.run(50, 5, 1s)
+      "counter_reset"
+    }
+    :reset_in_failed_poll => {
+      group.reset_counters()
+      Fs.write_file("/group/cpu.max", "oops")
+      expect poll(edit tracker) fails :malformed(_)
+      group.run(200, 20, 2s)
+      "counter_reset"
+    }
+    :lost_controller => {
+      _ = Fs.files.swap_remove("/group/cpu.max")
+      expect poll(edit tracker) fails :no_controller
+      group.run(200, 20, 2s)
+      "counter_reset"
+    }
+    :unseen_reset => {
+      group.reset_counters()
+      group.run(110, 90, 2s)
+      "inconsistent"
+    }
+  }
+
+  report = poll(edit tracker)
+  expect own_growth(report) == reason and report.long_delta is none
+  for polls in [1, 2, 3, 3] {
+    group.run(10, 1, 1s)
+    expect long_growth(poll(edit tracker)) == "{10 * polls}, {polls}, {polls}s over {polls}"
+  }
+}
+
+test "a long delta can be as large as a counter" {
+  var group = FakeGroup.create("/group"), tracker = Tracker.new(window: 2)
+  _ = poll(edit tracker)
+  most = Int.max_value()
+  group.run(most - 1, most - 1)
+  _ = poll(edit tracker)
+  group.run(1, 1)
+  expect long_growth(poll(edit tracker)) == "{most}, {most}, 0s over 2"
+}
