@@ -3,7 +3,7 @@
 part of cpustat
 
 // Remembers the groups that it has found. Use one for each tree.
-pub type Watcher { trackers: Map<Text, Tracker> = Map() }
+pub type Watcher { window: Window, trackers: Map<Text, Tracker> = Map() }
 
 // What one poll says about one group.
 pub data Entry {
@@ -17,10 +17,11 @@ pub data Entry {
 // What the group would get from a Tracker of its own.
 pub type Outcome = report(Report) | failure(ReadError)
 
-pub fn Watcher.new() -> Watcher uses nothing {
+// `window` is how many polls each group's long delta goes back.
+pub fn Watcher.new(window: Window = 1) -> Watcher uses nothing {
   claim result.trackers.is_empty()
 
-  Watcher {}
+  Watcher { window }
 }
 
 // Finds and reads every group in the tree, and returns their entries with the most throttled first.
@@ -82,7 +83,7 @@ fn Watcher.poll_groups(
   claim before Tracker.outcome(tracker, folder) {
     identical(folder.grant, top)
       and found.has(folder.name)
-      and tracker == ((old @trackers).get(folder.name) else Tracker {})
+      and tracker == ((old @trackers).get(folder.name) else Tracker.new(old @window))
       and not was_polled(folder.name)
   }
 
@@ -93,7 +94,7 @@ fn Watcher.poll_groups(
       and (outcome == :failure(:gone) or @trackers.get(folder.name) == tracker)
   }
 
-  known = replace(edit @trackers, Map())
+  var known = replace(edit @trackers, Map())
   var names = Set.of(known.keys()), outcomes = Map<Text, Outcome>()
   names.extend(found.keys())
   names.add(top_name)
@@ -115,8 +116,10 @@ fn Watcher.poll_groups(
         and (outcome == :failure(:gone) or @trackers.get(folder.name) == tracker)
     }
 
+    // The tracker is moved, since a copy would double the memory that the windows take.
+    var tracker = known.swap_remove(name) else Tracker.new(@window)
+
     // One that wasn't found isn't read, since its name may now lead through a link.
-    var tracker = known.get(name) else Tracker.new()
     outcome = if found.has(name) {
       tracker.outcome(Folder { grant: top, name })
     } else {

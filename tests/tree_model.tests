@@ -99,7 +99,7 @@ fn sort_key(entry: Entry) -> (Int, F64, Int, Text) {
   }
 }
 
-fn expected_entries(edit known: Map<Place, Tracker>) -> List<Entry> {
+fn expected_entries(edit known: Map<Place, Tracker>, window: cpustat.Window) -> List<Entry> {
   var entries = List<Entry>(), outcomes = Map<Text, Outcome>(), listed = Set<Text>()
   for place in Place.all {
     folder = grants.readable(place.path())
@@ -107,7 +107,7 @@ fn expected_entries(edit known: Map<Place, Tracker>) -> List<Entry> {
     is_found = place.above.last() is not some(parent) or (exists and listed.has(parent))
     if not is_found and not known.has(place) { continue }
 
-    edit tracker = known.get_or_insert(place, Tracker.new())
+    edit tracker = known.get_or_insert(place, Tracker.new(window))
     outcome = Outcome.report(tracker.poll(folder)) catch error { Outcome.failure(error) }
     if not exists { _ = known.swap_remove(place) }
     outcomes[place.label] = outcome
@@ -139,20 +139,21 @@ fn create_groups() -> List<FakeGroup> {
 
 type Round = List<(Place, Action)> where it.size <= 8
 type Rounds = List<Round> where it.size <= 8
+type SmallWindow = Int where 1 <= it <= 4
 
-test "a watcher agrees with polling each group alone" (rounds: Rounds) {
+test "a watcher agrees with polling each group alone" (rounds: Rounds, window: SmallWindow) {
   set_time_limit(120s)
-  var groups = create_groups(), watcher = Watcher.new(), known = Map<Place, Tracker>()
-  expect poll(edit watcher) == expected_entries(edit known)
+  var groups = create_groups(), watcher = Watcher.new(window), known = Map<Place, Tracker>()
+  expect poll(edit watcher) == expected_entries(edit known, window)
   for round in rounds {
     for (place, action) in round { act(edit groups[Int(place)], place, action) }
-    expect poll(edit watcher) == expected_entries(edit known)
+    expect poll(edit watcher) == expected_entries(edit known, window)
   }
 }
 
 test "whatever fails, no group is lost or called gone, and no quota is overstated" {
   set_time_limit(120s)
-  var groups = create_groups(), watcher = Watcher.new()
+  var groups = create_groups(), watcher = Watcher.new(window: 2)
   groups[Int(Place.top)].set_limit(unlimited)
   groups[Int(Place.a)].set_limit(limit_of(10ms))
   groups[Int(Place.abc)].set_limit(unlimited)
@@ -174,5 +175,8 @@ test "whatever fails, no group is lost or called gone, and no quota is overstate
     } else {
       expect entry.outcome.delta()?.periods == 4 and next == 0
     }
+
+    polls = if entry.outcome is :failure(_) { 1 } else { 2 }
+    expect trees.long_growth_of(later, before.name) == "4, 1, 0s over {polls}"
   }
 }

@@ -60,6 +60,11 @@ pub fn long_growth(report: cpustat.Report) -> Text {
   "{growth(long.delta)} over {long.polls}"
 }
 
+pub fn long_growth_of(entries: [Entry], name: Str) -> Text {
+  :report(report) = entry_for(entries, name).outcome else panic("the group has no report")
+  long_growth(report)
+}
+
 // Creates groups below the top, each with half a processor.
 pub fn create_all(names: [Str]) -> Map<Text, FakeGroup> {
   var groups = Map<Text, FakeGroup>()

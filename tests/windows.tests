@@ -1,9 +1,9 @@
 // Checks the long deltas that a window gives.
 
-import cpustat { FakeGroup, Report, Tracker }
+import cpustat { FakeGroup, Report, Tracker, Watcher }
 import grants
 import system { Fs }
-import ./trees { growth, limit_of, long_growth, unlimited }
+import ./trees { growth, limit_of, long_growth, long_growth_of, summary, unlimited }
 
 with cpustat
 
@@ -131,4 +131,29 @@ test "a long delta can be as large as a counter" {
   _ = poll(edit tracker)
   group.run(1, 1)
   expect long_growth(poll(edit tracker)) == "{most}, {most}, 0s over 2"
+}
+
+test "each group in a tree has its own long delta, and the order goes by the latest poll" {
+  _ = FakeGroup.create("/tree", has_controller: false)
+  var ci = FakeGroup.create("/tree/ci"), watcher = Watcher.new(window: 3)
+  _ = trees.poll(edit watcher)
+  ci.run(100, 90, 4s)
+  var db = FakeGroup.create("/tree/db")
+  _ = trees.poll(edit watcher)
+  ci.run(100, 10, 1s)
+  db.run(10, 2, 1s)
+
+  entries = trees.poll(edit watcher)
+  expect entries.map(summary) == ["db: 2/10", "ci: 10/100", ".: no_controller"]
+  expect long_growth_of(entries, "db") == "10, 2, 1s over 1"
+  expect long_growth_of(entries, "ci") == "200, 100, 5s over 2"
+}
+
+test "a watcher with no window chosen has a window of 1" {
+  var top = FakeGroup.create("/tree"), watcher = Watcher.new()
+  _ = trees.poll(edit watcher)
+  for throttled in [4, 1] {
+    top.run(10, throttled, 1s)
+    expect long_growth_of(trees.poll(edit watcher), ".") == "10, {throttled}, 1s over 1"
+  }
 }
