@@ -122,11 +122,11 @@ test "a group outlives a parent that was replaced while it was being read" {
   expect by_name(edit watcher) == [".: first, unlisted", "a: 0/0", "a/b: 0/0"]
 }
 
-test "each file is read once in a poll, and nothing is changed" {
+test "each file is read once in a poll, whatever the window, and nothing is changed" {
   _ = create_all([".", "a", "a/b", "a/b/c", "a/d"])
   changes = Fs.changes_tried
-  var watcher = Watcher.new()
-  for polls in 1..=2 {
+  var watcher = Watcher.new(window: each(1, 2, 1000))
+  for polls in 1..=4 {
     _ = poll(edit watcher)
     expect Fs.read.calls.size == polls * 5 * 2
   }

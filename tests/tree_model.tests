@@ -151,6 +151,41 @@ test "a watcher agrees with polling each group alone" (rounds: Rounds, window: S
   }
 }
 
+// Adds up a group's last few deltas, where a tracker subtracts one snapshot from another.
+fn expected_long_growth(deltas: [cpustat.Delta], window: cpustat.Window) -> Text {
+  last = deltas.last_items(window)
+  if last.is_empty() { return "none" }
+  periods = last.sum(delta => delta.periods)
+  throttled = last.sum(delta => delta.throttled_periods)
+  time = last.sum(delta => delta.throttled_time.ms()) * 1ms
+  "{periods}, {throttled}, {time} over {last.size}"
+}
+
+fn without_long_delta(take entry: Entry) -> Entry {
+  if edit entry.outcome is :report(report) { report.long_delta = none }
+  entry
+}
+
+test "a long delta adds up the deltas since a baseline, and the window changes nothing else" (
+  rounds: Rounds,
+  window: SmallWindow,
+) {
+  set_time_limit(120s)
+  var groups = create_groups(), watcher = Watcher.new(window), plain = Watcher.new()
+  var since_baseline = Map<Text, List<cpustat.Delta>>()
+  for round in [List<(Place, Action)>()] + rounds {
+    for (place, action) in round { act(edit groups[Int(place)], place, action) }
+    entries = poll(edit watcher)
+    expect entries.map(without_long_delta) == poll(edit plain).map(without_long_delta)
+    for entry in entries {
+      :report(report) = entry.outcome else continue
+      edit deltas = since_baseline.get_or_insert(entry.name, [])
+      if report.change is :delta(delta) { deltas.push(delta) } else { deltas.clear() }
+      expect trees.long_growth(report) == expected_long_growth(deltas, window)
+    }
+  }
+}
+
 test "whatever fails, no group is lost or called gone, and no quota is overstated" {
   set_time_limit(120s)
   var groups = create_groups(), watcher = Watcher.new(window: 2)
