@@ -1,8 +1,9 @@
 // A small agent. It polls the groups whose folders it's given, and prints how each is throttled.
-// With --tree, it watches every group in those folders, and prints the worst.
+// With --tree, it watches every group in those folders, and prints the worst. With --window, it
+// also prints long deltas, and alerts on those.
 
 import cli
-import cpustat { Tracker, Watcher }
+import cpustat { Tracker, Watcher, Window }
 import grants
 import system
 import tasks
@@ -14,6 +15,7 @@ data Options {
   interval: cpustat.PositiveTime = 1s,  // the time between polls
   tree: Bool,                           // watch every group in and below each folder
   entries: cpustat.Count = 10,          // with --tree, how many groups to print in each poll
+  window: Window?,                      // also print the last N polls' total, and alert only on it
 }
 
 type Folders = List<cli.File> where it.size > 0
@@ -22,23 +24,28 @@ Options is cli.Cli { folders as "FOLDER" }
 
 const alert_ratio = 0.25
 
-fn status(edit tracker: Tracker, folder: Path) -> Text {
+fn status(edit tracker: Tracker, folder: Path, window: Window? = none) -> Text {
   report = tracker.poll(grants.readable(folder)) catch error { return "{error}" }
-  describe_report(report)
+  describe_report(report, window)
 }
 
 // Returns the lines for one poll of a tree.
-fn tree_status(edit watcher: Watcher, top: Path, most: cpustat.Count) -> List<Text> {
+fn tree_status(
+  edit watcher: Watcher,
+  top: Path,
+  most: cpustat.Count,
+  window: Window? = none,
+) -> List<Text> {
   entries = watcher.poll(grants.readable(top))
   shown = entries.first_items(most)
   heading = "{top}: {shown.size} of {entries.size.with_noun("group", "groups")}"
-  [heading] + shown.map(entry => "  {describe_entry(entry)}")
+  [heading] + shown.map(entry => "  {describe_entry(entry, window)}")
 }
 
-fn describe_entry(entry: cpustat.Entry) -> Text {
+fn describe_entry(entry: cpustat.Entry, window: Window?) -> Text {
   var parts = List<Text>()
   parts.push(match entry.outcome {
-    :report(report) => describe_report(report)
+    :report(report) => describe_report(report, window)
     :failure(error) => "{error}"
   })
 
@@ -49,7 +56,7 @@ fn describe_entry(entry: cpustat.Entry) -> Text {
   })
 
   if entry.most_throttled_above is some(above) {
-    parts.push("under {above.name}, {describe(:delta(above.delta))}")
+    parts.push("under {above.name}, {describe(above.delta, can_alert: window is none)}")
   }
 
   if entry.listing_error is some(error) { parts.push("groups may be missing: {error}") }
@@ -58,35 +65,42 @@ fn describe_entry(entry: cpustat.Entry) -> Text {
   grants.escaped("{entry.name}: {parts.join("; ")}", system.no_limit)
 }
 
-fn describe_report(report: cpustat.Report) -> Text {
+fn describe_report(report: cpustat.Report, window: Window?) -> Text {
   quota = report.snapshot.limit.processors().map(share => "{share.to_fixed(2)} processors")
-  "{quota else "unlimited"}, {describe(report.change)}"
+  change = match report.change {
+    :baseline(reason) => "new baseline ({reason.name})"
+    :delta(delta) => describe(delta, can_alert: window is none)
+  }
+
+  var text = "{quota else "unlimited"}, {change}"
+  if window is some(full) and report.long_delta is some(long) {
+    polls = long.polls.with_noun("poll", "polls")
+    text.add("; over {polls}, {describe(long.delta, can_alert: long.polls == full)}")
+  }
+
+  text
 }
 
-fn describe(change: cpustat.Change) -> Text {
-  match change {
-    :baseline(reason) => "new baseline ({reason.name})"
-    :delta(delta) => {
-      alert = if delta.throttle_ratio() >= alert_ratio { " ALERT" } else { "" }
-      periods = "{delta.throttled_periods} of {delta.periods} periods"
-      "throttled in {periods}, for {delta.throttled_time}{alert}"
-    }
-  }
+fn describe(delta: cpustat.Delta, can_alert: Bool) -> Text {
+  alert = if can_alert and delta.throttle_ratio() >= alert_ratio { " ALERT" } else { "" }
+  periods = "{delta.throttled_periods} of {delta.periods} periods"
+  "throttled in {periods}, for {delta.throttled_time}{alert}"
 }
 
 fn main() -> u8 {
   options = cli.read<Options>("demo") catch error { return cli.report(error) }
-  var trackers = options.folders.map(_ => Tracker.new())
-  var watchers = options.folders.map(_ => Watcher.new())
+  window = options.window
+  var trackers = options.folders.map(_ => Tracker.new(window else 1))
+  var watchers = options.folders.map(_ => Watcher.new(window else 1))
   for poll in 0..options.polls {
     if poll > 0 and tasks.sleep(options.interval) is not :woke { break }
     for index, folder in options.folders {
       if options.tree {
-        for line in tree_status(edit watchers[index], folder.path(), options.entries) {
+        for line in tree_status(edit watchers[index], folder.path(), options.entries, window) {
           Console.print(line)
         }
       } else {
-        Console.print("{folder}: {status(edit trackers[index], folder.path())}")
+        Console.print("{folder}: {status(edit trackers[index], folder.path(), window)}")
       }
     }
   }
