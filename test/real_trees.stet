@@ -1,4 +1,4 @@
-// Watches trees on a real disk, for their links, their depth and their size.
+// Watches trees on a real disk, for their links, their depth, their size and a long run.
 
 import cpustat { Entry, Watcher }
 import file_details
@@ -85,10 +85,34 @@ fn check_size(top: Path) {
   check(watcher.poll(grants.readable(top)).size == 9901, "its deleted groups are forgotten")
 }
 
+// The top runs one more period before each poll than before the last, so no two windows are alike.
+fn check_largest_window(top: Path) {
+  write_group(top)
+  for job in 0..9 { write_group("{top}/j{job}") }
+  var watcher = Watcher.new(window: 1000), runs = List<Int>()
+  _ = watcher.poll(grants.readable(top))
+  for run in 1..=2500 {
+    runs.push(run)
+    write_stat(top, periods: runs.sum(), throttled: runs.size)
+    last = runs.last_items(1000)
+    for entry in watcher.poll(grants.readable(top)) {
+      expected = if entry.name == "." { (last.sum(), last.size) } else { (0, 0) }
+      check(
+        entry.outcome is :report(report)
+          and report.long_delta is some(long)
+          and long.polls == last.size
+          and (long.delta.periods, long.delta.throttled_periods) == expected,
+        "a long delta covers the last 1,000 polls",
+      )
+    }
+  }
+}
+
 fn main() {
   io.with_temp_folder(temp => {
     check_links(temp)
     check_depth("{temp}/deep")
     check_size("{temp}/large")
+    check_largest_window("{temp}/long")
   })
 }
