@@ -5,7 +5,7 @@ part of cpustat
 // Remembers a group's last snapshot, and its counters over a window. Use one for each group.
 pub type Tracker {
   previous: Snapshot? = none,
-  history: History = History { window: 1 },
+  history: History,
 
   // The last counters that any poll has read, even one that then failed.
   latest_counters: Counters = no_counts,
@@ -15,6 +15,7 @@ pub type Tracker {
   was_gone: Bool = false,
   was_reset: Bool = false,
 }
+  claim @history.counters.last() == @previous?.counters
 
 pub data Report {
   snapshot: Snapshot,
@@ -24,7 +25,7 @@ pub data Report {
 
 // `window` is how many polls a long delta goes back.
 pub fn Tracker.new(window: Window = 1) -> Tracker uses nothing {
-  claim result.previous is none
+  claim result.previous is none and result.history.window == window
 
   Tracker { history: History { window } }
 }
@@ -57,8 +58,9 @@ fn Tracker.poll_folder(edit self, folder: Folder) -> Report fails ReadError {
     last observe_group returned snapshot
       and result.snapshot == snapshot
       and result.change == (old self).change_to(snapshot)
-      and self
-        == Tracker { previous: snapshot, history: @history, latest_counters: snapshot.counters }
+      and @previous == snapshot
+      and @latest_counters == snapshot.counters
+      and not (@was_gone or @was_reset)
   }
 
   claim every observe_group(_, seen) failed error { self == (old self).after_failure(error, seen) }
@@ -71,6 +73,26 @@ fn Tracker.poll_folder(edit self, folder: Folder) -> Report fails ReadError {
       and kept_counting(old @latest_counters, result.snapshot.counters)
   }
 
+  // The long delta goes back a window, through the snapshots that were reported since a baseline.
+  claim @history.window == old @history.window
+  claim if succeeds {
+    earlier = if result.change is :delta(_) { old @history.since_baseline } else { [] }
+    @history.since_baseline == earlier + [result.snapshot.counters]
+      and is_long_delta(result.long_delta, @history.since_baseline, @history.window)
+  }
+
+  // An agent never gets one beside a baseline, or goes without one while the group keeps counting.
+  claim if succeeds {
+    (result.long_delta is not none) == (result.change is :delta(_))
+  }
+
+  // Nor does it hide any throttling that this poll saw.
+  claim if succeeds and result.change is :delta(own) and result.long_delta is some(long) {
+    own.throttled_periods <= long.delta.throttled_periods
+      and own.throttled_time <= long.delta.throttled_time
+      and (long.polls > 1 or long.delta == own)
+  }
+
   var seen = Sighting {}
   snapshot = observe_group(folder, edit seen) catch error {
     self = @after_failure(error, seen)
@@ -80,7 +102,7 @@ fn Tracker.poll_folder(edit self, folder: Folder) -> Report fails ReadError {
   change = @change_to(snapshot)
 
   // Any baseline may follow a reset, even an inconsistent one, so no long delta reaches past it.
-  if change is :baseline(_) { @history.counters.clear() }
+  if change is :baseline(_) { @history = History { window: @history.window } }
   long_delta = @history.add(snapshot.counters)
   @previous = snapshot
   @latest_counters = snapshot.counters
@@ -90,8 +112,8 @@ fn Tracker.poll_folder(edit self, folder: Folder) -> Report fails ReadError {
 }
 
 // Keeps the baseline, and adds each sign of a break that a failed poll has seen.
-fn Tracker.after_failure(self, error: ReadError, seen: Sighting) -> Tracker {
-  claim result.previous == @previous
+fn Tracker.after_failure(take self, error: ReadError, seen: Sighting) -> Tracker {
+  claim result.previous == @previous and identical(result.history, @history)
   claim result.latest_counters == (seen.counters else @latest_counters)
   claim result.was_gone
     == (@was_gone
@@ -112,12 +134,12 @@ fn Tracker.after_failure(self, error: ReadError, seen: Sighting) -> Tracker {
     :malformed(_) | :unreadable(_) => {}
   }
 
-  if @previous is some(previous) and seen.identity is some(identity) {
+  if next.previous is some(previous) and seen.identity is some(identity) {
     if identity != previous.identity { next.was_gone = true }
   }
 
   if seen.counters is some(counters) {
-    if counters.is_behind(@latest_counters) { next.was_reset = true }
+    if counters.is_behind(next.latest_counters) { next.was_reset = true }
     next.latest_counters = counters
   }
 

@@ -4,6 +4,7 @@ part of cpustat
 
 // Remembers the groups that it has found. Use one for each tree.
 pub type Watcher { window: Window, trackers: Map<Text, Tracker> = Map() }
+  claim every _, tracker in @trackers { tracker.history.window == @window }
 
 // What one poll says about one group.
 pub data Entry {
@@ -19,7 +20,7 @@ pub type Outcome = report(Report) | failure(ReadError)
 
 // `window` is how many polls each group's long delta goes back.
 pub fn Watcher.new(window: Window = 1) -> Watcher uses nothing {
-  claim result.trackers.is_empty()
+  claim result.trackers.is_empty() and result.window == window
 
   Watcher { window }
 }
@@ -45,6 +46,7 @@ pub fn Watcher.poll(edit self, top: grants.Readable) -> List<Entry> uses files.r
   }
 
   claim is_worst_first(result)
+  claim @window == old @window
 
   // No group drops out without being reported as gone, and none is reported twice.
   claim every name, _ in old @trackers { result.any(entry => entry.name == name) }
@@ -99,6 +101,12 @@ fn Watcher.poll_groups(
   names.extend(found.keys())
   names.add(top_name)
   for name in names {
+    invariant every other: Text {
+      if _rest.has(other) { known.get(other) == (old @trackers).get(other) }
+    }
+
+    invariant every _, tracker in @trackers { tracker.history.window == @window }
+
     invariant every other: Text {
       outcomes.has(other) == (names.has(other) and not _rest.has(other))
     }
