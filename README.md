@@ -3,7 +3,8 @@
 A package that tells a monitoring agent how much a group of processes is being throttled by its
 processor quota. It reads a Linux control group's folder, of version 1 or 2, and turns successive
 snapshots into deltas and ratios. When the group is recreated or a counter goes backward, it starts a
-new baseline instead. It can also watch a whole tree of groups, and list the worst first.
+new baseline instead. It can also give the throttling over the last few polls, and watch a whole tree
+of groups, listing the worst first.
 
 ## Using it
 Add it with `stet add DIR ops/cpustat`, and write `may use files.read` below its entry in your
@@ -27,7 +28,7 @@ fn is_starved(edit tracker: cpustat.Tracker) -> Bool {
 
 | Name | What it gives |
 |-|-|
-| `Tracker.poll(folder)` | A `Report`: the `snapshot`, and its `change` since the last poll that succeeded |
+| `Tracker.poll(folder)` | A `Report`: the `snapshot`, its `change` since the last poll that succeeded, and its `long_delta` |
 | `read_snapshot(folder)`, `compare(earlier, later)` | The two steps apart, if you keep snapshots yourself. Only a `Tracker` remembers a reset that a failed read saw |
 | `Snapshot` | The group's `identity`, its `limit`, and its `counters` so far |
 | `Limit` | The `period`, and a `quota` that's `:unlimited` or `:limited(time)`. `processors()` is the quota over the period, or none if it's unlimited |
@@ -36,6 +37,25 @@ fn is_starved(edit tracker: cpustat.Tracker) -> Bool {
 | `ReadError` | Why a read failed: `:gone`, `:no_controller`, `:malformed(field)` or `:unreadable(error)`. Keep polling with the same tracker |
 
 A `Tracker` ignores the groups above its own, so a job that its parent holds back looks unthrottled.
+
+## Alerting on a window
+One poll's ratio is jumpy. Give `Tracker.new` or `Watcher.new` a `window` of 1 to 1,000 polls, and a
+report's `long_delta` says how much the counters grew over that many. The window is 1 if you give none.
+
+```stet
+const window = 30
+
+// Make each group's tracker by cpustat.Tracker.new(window).
+fn stays_starved(edit tracker: cpustat.Tracker) -> Bool {
+  report = tracker.poll(grants.readable("/sys/fs/cgroup/build"))
+  long = report.long_delta else return false  // This is a baseline.
+  long.polls == window and long.delta.throttle_ratio() >= 0.25
+}
+```
+
+A `LongDelta` has a `delta`, and the number of `polls` that it covers. **Every baseline starts the window
+again,** and has no long delta, so `polls` then counts up from 1. A poll that fails takes no place in
+the window, and a change of quota makes no difference to it. The window changes nothing else.
 
 ## Watching a tree
 A `Watcher` finds and polls the top folder and every folder below it, as jobs come and go.
@@ -70,13 +90,18 @@ grant the highest folder that matters.
 
 Entries with a delta come first, by throttle ratio, then time throttled, then name. Baselines follow by
 name, and then failures. A group that has gone is reported as `:gone` once, and then forgotten. Links
-below the top are neither followed nor reported. A poll of 10,000 groups with 60 files each took about
-1.5 s and 18 MB on an ordinary disk.
+below the top are neither followed nor reported. Each group's report has its own long delta, but the
+order and `most_throttled_above` go by the latest poll, so look at every entry if you alert on a window.
+
+A poll of 10,000 groups with 60 files each took about 1 s and 17 MB on an ordinary disk. Full windows
+of 1,000 polls add about 30 KB for each group, and no time that could be measured.
 
 ## The demo
 demo/main.stet is a whole agent. Build it with `stet build demo/main.stet -o tmp/demo`, and run
 `tmp/demo --polls 3 FOLDER` on the folders of one or more groups. `tmp/demo --tree --entries 5 FOLDER`
-watches a tree, and prints the first five entries of each poll.
+watches a tree, and prints the first five entries of each poll. With `--window N`, either also prints
+each long delta, and ALERT then appears only beside one that covers N polls and has a ratio of 0.25 or
+more. In a tree, a group that was quiet in the latest poll can fall outside the entries that are printed.
 
 ## Testing your alerts
 A test that says `with cpustat` gets a fake disk, where `FakeGroup` makes group folders at their usual
@@ -145,6 +170,16 @@ Tracking a group:
   Otherwise it's a `:counter_reset` if one read a counter that had gone backward, or failed with
   `:no_controller`. Any other is compared with the snapshot before.
 
+Long deltas:
+- A report has a long delta exactly when it has a delta. It covers the whole window, or all the
+  snapshots since the latest baseline if those are fewer. A failed poll neither adds to it nor takes
+  from it, though it can cause a baseline.
+- It's exactly how much each counter grew since the snapshot that many polls ago, and its ratio lies
+  between zero and one. It never has less throttling than the poll's own delta, and is that delta if it
+  covers one poll.
+- A tracker never keeps the counters of more snapshots than its window, and each of a watcher's trackers
+  has the watcher's window. Everything else in this section holds whatever the window is.
+
 Watching a tree:
 - The top, each group that the watcher knew and each that its search found have exactly one entry, and
   nothing else has one. The search itself is only tested.
@@ -174,6 +209,8 @@ The grant refuses a link out of the folder, on every read. A script tests that o
 ## What's only tested
 - Which file and field a `:malformed` failure names, and the wording of each failure.
 - That a grant of just `file_names` is enough.
+- That the window is 1 if none is chosen, and that two watchers with different windows give the same
+  entries, apart from their long deltas.
 - Finding a tree's groups: that every folder is found and no link is, which entries get a listing's
   error, and that a known group is only left out of the search if it's missing. Tests compare a
   watcher with a model that polls each group alone, and a script watches 10,000 groups on a real disk.
