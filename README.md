@@ -150,8 +150,9 @@ Reading a group:
 - It's only `:malformed` if a file's text is bad, and only `:unreadable` with an error that the folder
   gave. So a group with sound files that can be read always gives a snapshot.
 - A read changes no file. It asks the granted folder only for its identity, cpu.stat, and the quota
-  files of the group's version, each file at most once. Below a watcher's top, it first checks that
-  each isn't a link, and refuses one that is as `:unreadable`, unless the group has gone.
+  files of the group's version, each file at most once.
+- Below a watcher's top, a file that's found to be a link isn't read. The group is then `:unreadable`,
+  unless it has gone.
 - Nothing in a group's files can make the package panic.
 
 Comparing snapshots:
@@ -165,43 +166,51 @@ Comparing snapshots:
 
 Tracking a group:
 - A poll reads the group once, and gives that read's snapshot or its failure.
-- The first snapshot is a `:first` baseline. A later one goes by every poll since the last snapshot,
-  even those that failed. It's `:recreated` if one found a new identity or failed with `:gone`.
-  Otherwise it's a `:counter_reset` if one read a counter that had gone backward, or failed with
-  `:no_controller`. Any other is compared with the snapshot before.
+- The first snapshot is a `:first` baseline.
+- A later one is a `:recreated` baseline if any poll since the last snapshot, even one that failed,
+  found a new identity or failed with `:gone`.
+- Otherwise it's a `:counter_reset` if any of those polls read a counter that had gone backward, or
+  failed with `:no_controller`. If none did, it's compared with the last snapshot.
 
 Long deltas:
-- A report has a long delta exactly when it has a delta. It covers the whole window, or all the
-  snapshots since the latest baseline if those are fewer. A failed poll neither adds to it nor takes
-  from it, though it can cause a baseline.
-- It's exactly how much each counter grew since the snapshot that many polls ago, and its ratio lies
-  between zero and one. It never has less throttling than the poll's own delta, and is that delta if it
-  covers one poll.
-- A tracker never keeps the counters of more snapshots than its window, and each of a watcher's trackers
-  has the watcher's window. Everything else in this section holds whatever the window is.
+- A report has a long delta exactly when it has a delta.
+- A long delta covers the whole window, or the polls since the latest baseline if those are fewer. A
+  failed poll doesn't count as one, though it can cause a baseline.
+- It's exactly how much each counter grew over the polls that it covers, and its ratio lies between
+  zero and one.
+- Its periods throttled and time throttled are never less than the latest poll's, though its ratio can
+  be. If it covers one poll, it equals that poll's delta.
+- A tracker never keeps the counters of more snapshots than its window. In a tree, every group has the
+  watcher's window.
+- All the other rules here hold whatever the window is.
 
 Watching a tree:
 - The top, each group that the watcher knew and each that its search found have exactly one entry, and
   nothing else has one. The search itself is only tested.
 - Each group that was found is polled once, by its own tracker, and its entry has that poll's report or
   failure. Any other is `:gone`. The watcher then keeps exactly the groups that aren't `:gone`.
-- The effective quota and the most throttled group above follow the rules above, from this poll's
-  entries alone. Quotas and ratios are compared exactly, and on a tie the deepest group wins.
-- An effective quota is `:unknown` if the entry of a group at or above it is a failure other than
-  `:no_controller`. Otherwise it never allows more than any of their snapshots does.
-- The entries are in the order above.
+- `effective_quota` and `most_throttled_above` are as the table of an `Entry`'s fields says, and come
+  from this poll alone. Quotas and ratios are compared exactly, and on a tie the deepest group wins.
+- A group's effective quota never allows more than its own snapshot does, or that of any group above
+  it. It's `:unknown` if one of those groups failed, other than with `:no_controller`. A group with
+  that failure is skipped, even if it has a quota file and only lacks cpu.stat.
+- Entries with a delta come first, the most throttled at the top, then baselines, and then failures.
 - A poll changes no file, asks only the grant that it's given, and can't panic.
 
 ### Where the proofs stop
-They start from the answers that the granted folder gives, and assume that Stet's standard library
-keeps its claims. formats.stet says what a file's text means. That it matches what the kernel writes
-isn't proved, and nor is it that a recreated group gets a new device or inode. Some resets and
-recreations are missed, and NOTES.md says which. The files are read one after another, so in version 1
-a snapshot can pair an old quota with a new period. So are a tree's groups, and a link that replaces a
-folder during a poll can be followed in that poll, though never out of the top.
-
-Memory isn't covered, since each file is read whole. The kernel's are small, but if others can write
-to the folder, limit their size with `grants.readable_files`, and see its warning about links.
+- **Some resets and recreations are missed.** The proofs only cover what a poll sees. If a group keeps
+  its device and inode, and every new counter passes its old value before the next poll, you get a delta
+  and not a baseline. That delta is too small, and so is each long delta that spans it, so their ratios
+  can hide an alert or raise a false one. NOTES.md says when that happens.
+- **The files are taken at their word.** formats.stet says what their text means, and it isn't proved
+  that the kernel writes just that. A file that's cut off inside its last number gives the shorter number.
+- **A poll isn't one instant.** Files and groups are read one after another. So in version 1 a snapshot
+  can pair an old quota with a new period. A link that replaces a folder during a poll can be followed
+  in that poll, though never out of the top.
+- **A huge file can use up memory,** since each is read whole. The kernel's are small. If others can
+  write to one group's folder, limit the size with `grants.readable_files`, and see its warning about
+  links. Don't give that grant to a `Watcher`, which would then find no groups below the top.
+- Stet's standard library is assumed to keep its claims.
 
 ## What's checked at run time
 The grant refuses a link out of the folder, on every read. A script tests that on a real disk.
