@@ -76,3 +76,77 @@ Each of these was seen. README.md or NOTES.md names the first four.
 - **The demo prints a quota of 1 ms in each second as "0.00 processors".**
 
 The two missed resets that the owner has accepted behave as NOTES.md says.
+
+## 2027-01-07, second review, of 99025b0
+The code is as it was for the first review, and this one looked where that didn't. It found one bug in
+watching, and two in the fakes.
+
+### What was tried
+- 2,408 runs of the demo on a real disk, each with one open, listing, look or read made to fail, with
+  eight errors such as EIO, ENODEV and EMFILE. None gave a false `:gone`, baseline or effective quota, or
+  lost a group without a listing's error.
+- Polls of 10,000 groups cut short by a deadline, which lost no group or baseline, and eight watchers at
+  once. Ten chains of 1,000 nested groups took 3.4 s.
+- Names that the grant or Stet might treat specially, paths on each side of the system's limit, tops that
+  are files, pipes or broken links, and counters at the ends of their ranges.
+- One reading of a kernel's own folders, with both versions mounted. No control group was made, and none
+  was throttled.
+- 24,000 random stories of fake groups against a model of each poll's change. A group that was left alone
+  never got a false baseline. Also fakes with modes, odd names, a power cut and an agent in another task.
+- `stet release` of a copy, which passes.
+
+### Bugs
+**1. A watcher can't read a group that's named like one of Stet's unfinished saves, or find those below
+it.** In a sound top, make the sound groups `.j.0123456789abcdef.saving~` and
+`.j.0123456789abcdef.saving~/build`. Run `tmp/demo --tree --polls 2 TOP`, and between the polls add 10
+periods to each, 9 of them throttled.
+
+- Right: both come first, with 9 of 10 periods and ALERT. NOTES.md says that every folder below the top
+  is a group, and rule 7 gives each the report that it would get alone. The demo does print that when
+  it's given the two folders without `--tree`.
+- Seen: the first is `:unreadable` in every poll, with "the path or the operation is invalid" and a
+  listing's error. `build` has no entry. So a job that names its own groups can keep them from being
+  watched. The name in capitals does it too, but `.j.saving~` doesn't.
+
+**2. Recreating a fake group sometimes isn't noticed, so a tracker gives a delta across two groups.** This
+test fails:
+
+```stet
+test "a recreated group gives a baseline" with cpustat {
+  var db = cpustat.FakeGroup.create("/sys/fs/cgroup/db")
+  var ci = cpustat.FakeGroup.create("/sys/fs/cgroup/ci"), tracker = cpustat.Tracker.new()
+  _ = cpustat.FakeGroup.create("/sys/fs/cgroup/ci/build")
+  folder = grants.readable("/sys/fs/cgroup/ci")
+  db.delete()
+  _ = tracker.poll(folder)
+  ci.recreate()
+  ci.run(periods: 50, throttled_periods: 50)
+  expect tracker.poll(folder).change == :baseline(:recreated)
+}
+```
+
+- Right: `:baseline(:recreated)`, by SPEC.md and rule 3. It's what README.md's example test relies on, and
+  the test passes without `db.delete()`.
+- Seen: a delta of 50 of 50 periods, so an agent's test sees an alert that it shouldn't. If the new
+  counters are behind the old, the reason is `:counter_reset`. Both versions do it, and so does a watcher.
+- It may share a cause with the first review's bug 1, which is still there. But here the group exists and
+  is read, so check a cure against both.
+
+**3. A large fake tree takes minutes.** Create a fake top with 10,000 groups in it. Three times, run each
+group once and poll a watcher.
+
+- Right: seconds. README.md gives 10,000 groups as a size to watch, and a poll of them on a real disk took
+  0.2 s here.
+- Seen: the test passes after 310 s. It takes under 2 s with 1,000 groups, and 17 s with 3,000.
+
+### For the owner to decide
+Each of these was seen. NOTES.md names the first two.
+- **A job can also get out of a watcher's sight by nesting.** It takes just 17 levels, with names of up to
+  250 bytes. The last group that's found has a listing's error, and those below it have no entry.
+- **A failed poll forgets counters that were inconsistent.** Poll at 10 of 100 periods throttled, and
+  reset. A poll reads 100 of 110, and then fails on its quota file. The next reads 100 of 500, and gives a
+  delta of 90 of 400 across the reset. Had the middle poll succeeded, it would have been a baseline.
+- **The demo can hide that groups are missing.** Failures come last, so with ten sound groups it prints no
+  "groups may be missing" for a group that can't be read or listed. In bug 1 it then shows nothing wrong.
+- **A fake group can't be created through a link,** as in /sys/fs/cgroup/cpu/build where `cpu` leads to
+  `cpu,cpuacct`. The test stops with "is used as both a file and a folder".
