@@ -1,0 +1,42 @@
+// Checks that a tree of fake groups gives the polls that a real one would.
+
+import cpustat { FakeGroup, Tracker, Version, Watcher }
+import grants
+import system
+import ./trees { summary }
+
+with cpustat
+
+const top = "/sys/fs/cgroup"
+
+fn folder(path: Str) -> grants.Readable { grants.readable(system.any_path(path)) }
+
+// Creates these groups below the top, in order.
+fn create(names: [Str], version: Version = :v2) -> Map<Text, FakeGroup> {
+  var groups = Map<Text, FakeGroup>()
+  for name in names {
+    groups[name] = FakeGroup.create("{top}/{name}", version: version)
+  }
+
+  groups
+}
+
+test "a tracker notices a recreated group after its neighbor was deleted" {
+  var groups = create(["db", "ci", "ci/build"], each(Version.all)), tracker = Tracker.new()
+  groups["db"].delete()
+  _ = tracker.poll(folder("{top}/ci"))
+  groups["ci"].recreate()
+  groups["ci"].run(periods: 50, throttled_periods: 50)
+  expect tracker.poll(folder("{top}/ci")).change == :baseline(:recreated)
+  expect cpustat.read_snapshot(folder("{top}/ci/build")) fails :gone
+}
+
+test "a watcher notices a recreated group after its neighbor was deleted" {
+  var groups = create(["db", "ci", "ci/build"], each(Version.all)), watcher = Watcher.new()
+  groups["db"].delete()
+  _ = watcher.poll(folder(top))
+  groups["ci"].recreate()
+  groups["ci"].run(periods: 50, throttled_periods: 50)
+  expect watcher.poll(folder(top)).map(summary)
+    == ["ci: recreated", ".: no_controller", "ci/build: gone"]
+}
