@@ -40,3 +40,34 @@ test "a watcher notices a recreated group after its neighbor was deleted" {
   expect watcher.poll(folder(top)).map(summary)
     == ["ci: recreated", ".: no_controller", "ci/build: gone"]
 }
+
+test "every group in a deleted tree is gone, and is then forgotten" {
+  var groups = create([".", "db", "ci", "ci/build", "web", "web/api"]), watcher = Watcher.new()
+  _ = watcher.poll(folder(top))
+  groups["db"].recreate()
+  _ = watcher.poll(folder(top))
+  groups["."].delete()
+  expect watcher.poll(folder(top)).map(summary)
+    == [".: gone", "ci: gone", "ci/build: gone", "db: gone", "web: gone", "web/api: gone"]
+
+  expect watcher.poll(folder(top)).map(summary) == [".: gone"]
+}
+
+test "every group below a recreated one is gone" {
+  var groups = create([".", "db", "ci", "ci/a", "ci/b"], :v1), watcher = Watcher.new()
+  _ = watcher.poll(folder(top))
+  groups["db"].recreate()
+  _ = watcher.poll(folder(top))
+  groups["."].recreate()
+  for name in ["db", "ci", "ci/a", "ci/b"] {
+    expect cpustat.read_snapshot(folder("{top}/{name}")) fails :gone
+  }
+}
+
+test "a deleted group with two levels below it is gone" {
+  paths = ["/tmp/ci", "/tmp/ci/b", "/tmp/ci/b/c"]
+  var groups = List<FakeGroup>()
+  for path in paths { groups.push(FakeGroup.create(path, version: :v1)) }
+  groups[0].delete()
+  for path in paths { expect cpustat.read_snapshot(folder(path)) fails :gone }
+}
