@@ -1,0 +1,150 @@
+// Checks the polls of fake groups against a model of the kernel's, which never looks at the disk.
+
+import cpustat { Entry, FakeGroup, Version, Watcher }
+import grants
+import system
+import ./trees { limit_of, summary }
+
+with cpustat
+
+// Each comes after those above it, and they're in order of name.
+table Place | label: Str | above: [Str] {
+  top       | "."        | []
+  a         | "a"        | ["."]
+  ab        | "a/b"      | [".", "a"]
+  abc       | "a/b/c"    | [".", "a", "a/b"]
+  ad        | "a/d"      | [".", "a"]
+  beside    | "ab"       | ["."]
+  e         | "e"        | ["."]
+  ef        | "e/f"      | [".", "e"]
+}
+
+// The fake disk treats each of these in its own way.
+table Top | path: Str {
+  sys     | "/sys/fs/cgroup"
+  tmp     | "/tmp/tree"
+  here    | "tree"
+}
+
+// No two groups have the same id, even at one path.
+type Group { id: Int, quota: cpustat.PositiveTime, periods: Int = 0 }
+
+type Kernel { folders: Set<Text> = Set(), groups: Map<Text, Group> = Map(), created: Int = 0 }
+
+fn Kernel.delete(edit self, place: Place) {
+  for other in Place.all {
+    if other == place or other.above.has(place.label) {
+      _ = @folders.swap_remove(other.label)
+      _ = @groups.swap_remove(other.label)
+    }
+  }
+}
+
+// Returns the new group's id. Any folder that's missing above it is made as a plain one.
+fn Kernel.create(edit self, place: Place, quota: cpustat.PositiveTime) -> Int {
+  @delete(place)
+  for name in place.above { @folders.add(name) }
+  @folders.add(place.label)
+  @created += 1
+  @groups[place.label] = Group { id: @created, quota }
+  @created
+}
+
+// Returns what a watcher should say. `known` has what it last read in each folder that it knows.
+fn Kernel.poll(self, edit known: Map<Text, Group?>) -> List<Text> {
+  var lines = List<Text>()
+  for place in Place.all {
+    name = place.label
+    if @groups.get(name) is some(group) {
+      change: Text = match known.get(name) else none {
+        none => "first"
+        some(last) if last.id != group.id => "recreated"
+        some(last) if last.periods > group.periods => "counter_reset"
+        some(last) => "0/{group.periods - last.periods}"
+      }
+
+      lines.push("{name}: {change}, {group.periods} in all, {group.quota}")
+      known[name] = group
+    } else if @folders.has(name) {
+      lines.push("{name}: no_controller")
+      if not known.has(name) { known[name] = none }
+    } else if known.swap_remove(name) is not none or place == :top {
+      lines.push("{name}: gone")
+    }
+  }
+
+  lines
+}
+
+fn describe(entry: Entry) -> Text {
+  :report(report) = entry.outcome else return summary(entry)
+  :limited(quota) = report.snapshot.limit.quota else panic("every group here has a quota")
+  "{summary(entry)}, {report.snapshot.counters.periods} in all, {quota}"
+}
+
+// A fake group, and the model's group that it stands for.
+type Handle { fake: FakeGroup, id: Int, quota: cpustat.PositiveTime = 50ms }
+
+fn create(edit kernel: Kernel, top: Top, place: Place, version: Version) -> Handle {
+  fake = FakeGroup.create("{top.path}/{place.label}", limit_of(50ms), version)
+  Handle { fake, id: kernel.create(place, 50ms) }
+}
+
+type Action = run | set_limit | reset | delete | recreate
+
+fn act(edit handle: Handle, edit kernel: Kernel, place: Place, action: Action) {
+  is_alive = kernel.groups.get(place.label)?.id == handle.id
+  match action {
+    :delete => {
+      handle.fake.delete()
+      kernel.delete(place)
+    }
+    :recreate => {
+      handle.fake.recreate()
+      handle.id = kernel.create(place, handle.quota)
+    }
+    :run if is_alive => {
+      handle.fake.run(periods: 1)
+      kernel.groups[place.label].periods += 1
+    }
+    :set_limit if is_alive => {
+      handle.quota += 1ms
+      handle.fake.set_limit(limit_of(handle.quota))
+      kernel.groups[place.label].quota = handle.quota
+    }
+    :reset if is_alive => {
+      handle.fake.reset_counters()
+      kernel.groups[place.label].periods = 0
+    }
+    :run => expect handle.fake.run(periods: 1) fails :gone
+    :set_limit => expect handle.fake.set_limit(limit_of(1ms)) fails :gone
+    :reset => expect handle.fake.reset_counters() fails :gone
+  }
+}
+
+type Step = create(Place) | act(Place, Action) | poll
+type Steps = List<Step> where it.size <= 40
+
+test "fake groups give the polls that real ones would, whatever is done in whatever order" (
+  top: Top,
+  version: Version,
+  steps: Steps,
+) {
+  set_time_limit(120s)
+  var kernel = Kernel {}, handles = List<Handle>()
+  for place in Place.all { handles.push(create(edit kernel, top, place, version)) }
+
+  // Whatever the steps have left behind, the tree can then be replaced and deleted.
+  ending: List<Step> = [:poll, :act(:top, :recreate), :poll, :act(:top, :delete), :poll, :poll]
+  var watcher = Watcher.new(), known = Map<Text, Group?>()
+  for step in steps + ending {
+    match step {
+      :create(place) => handles[Int(place)] = create(edit kernel, top, place, version)
+      :act(place, action) => act(edit handles[Int(place)], edit kernel, place, action)
+      :poll => {
+        entries = watcher.poll(grants.readable(system.any_path(top.path)))
+        expect entries.sorted_by(entry => entry.name[..]).map(describe) == kernel.poll(edit known)
+      }
+    }
+  }
+}
