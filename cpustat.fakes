@@ -80,9 +80,24 @@ pub fn FakeGroup.reset_counters(edit self) fails ReadError {
 // Removes the folder and all that's in it. Only a group's own `recreate` brings it back.
 // A package can't reach the fake disk's links, so a test that has made any here removes them first.
 pub fn FakeGroup.delete(edit self) {
-  Fs.files.retain((name, _) => not name.starts_with("{@path}/"))
-  Fs.folders.retain((name, _) => name != @path and not name.starts_with("{@path}/"))
+  inside = "{@path}/"
+  Fs.files.retain((name, _) => not name.starts_with(inside))
+
+  // The fake disk makes a batch of removals in an order of its own, and silently keeps a folder
+  // that isn't empty yet. So the files go first, and then the folders, a level at a time from the
+  // deepest.
+  folders = Fs.folders.keys().filter(name => name == @path or name.starts_with(inside))
+  if folders.is_empty() { return }
+  apply_removals()
+  for level in folders.sorted_by(name => -name.count("/")).chunks_by(name => name.count("/")) {
+    for name in level { _ = Fs.folders.swap_remove(name) }
+    apply_removals()
+  }
 }
+
+// The fake disk only acts on changes to its `files` and `folders` when it's next used. Mounting no
+// path is a use that does nothing else, and that a test's faults and lists of calls don't see.
+fn apply_removals() { Fs.mount("") }
 
 // Replaces the group with a new one that has the same name and limit, and hasn't run yet.
 pub fn FakeGroup.recreate(edit self) {
