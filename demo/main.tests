@@ -69,19 +69,22 @@ test "with a window, nothing above a group raises an alert on its line" with cpu
   ]
 }
 
-// Runs the agent on a group, which adds periods, throttled periods and seconds between its polls.
-fn printed_lines(options: Str, runs: [(Int, Int, Int)]) -> List<Text> {
-  var periods = 0, throttled = 0, seconds = 0
-  write_file("g/cpu.max", "max 100000\n")
-  write_file("g/cpu.stat", "nr_periods 0\nnr_throttled 0\nthrottled_usec 0\n")
-  agent = start_command("--polls {runs.size + 1} {options} g")
+// A group's periods, throttled periods and seconds throttled.
+type Counts = (Int, Int, Int)
+
+fn write_group(folder: Str, counts: Counts = (0, 0, 0)) {
+  write_file("{folder}/cpu.max", "max 100000\n")
+  periods = "nr_periods {counts.0}\nnr_throttled {counts.1}\n"
+  write_file("{folder}/cpu.stat", "{periods}throttled_usec {counts.2 * 1_000_000}\n")
+}
+
+// Runs the agent on the group g, and calls `between` after each of its polls but the last.
+fn run_agent(options: Str, polls: Int, between: fn(Int)) -> List<Text> {
+  write_group("g")
+  agent = start_command("--polls {polls} {options} g")
   wait(500ms)
-  for run in runs {
-    periods += run.0
-    throttled += run.1
-    seconds += run.2
-    counts = "nr_periods {periods}\nnr_throttled {throttled}\n"
-    write_file("g/cpu.stat", "{counts}throttled_usec {seconds * 1_000_000}\n")
+  for poll in 0..polls - 1 {
+    between(poll)
     wait(1s)
   }
 
@@ -89,7 +92,15 @@ fn printed_lines(options: Str, runs: [(Int, Int, Int)]) -> List<Text> {
   agent.stdout().lines().map(line => Text(line))
 }
 
-const burst: List<(Int, Int, Int)> = [(10, 9, 1), (10, 0, 0), (10, 3, 1)]
+// Runs the agent on a group, which adds these counts between its polls.
+fn printed_lines(options: Str, runs: [Counts]) -> List<Text> {
+  run_agent(options, polls: runs.size + 1, poll => {
+    past = runs[..poll + 1]
+    write_group("g", (past.sum(run => run.0), past.sum(run => run.1), past.sum(run => run.2)))
+  })
+}
+
+const burst: List<Counts> = [(10, 9, 1), (10, 0, 0), (10, 3, 1)]
 
 test "with --window, only a long delta that fills it raises an alert" with scenarios {
   scenarios.run(main, autostart: false, () => {
@@ -132,5 +143,39 @@ test "a window is from 1 to 1,000 polls" with scenarios {
       refused = run_command("--window {window} g")
       expect refused.exit_code == 2 and refused.stdout == "" and refused.stderr.contains("--window")
     }
+  })
+}
+
+// Returns each heading, and just the name from each other line.
+fn outline(lines: [Text]) -> List<Text> {
+  lines.map(line => Text(line.strip_prefix("  ")?.cut(':').0 else line))
+}
+
+test "a group that's quiet now is printed if its long delta raises an alert" with scenarios {
+  scenarios.run(main, autostart: false, () => {
+    for name in ["a", "b", "build"] { write_group("g/{name}") }
+    lines = run_agent("--tree --window 2 --entries 2", polls: 3, poll => {
+      write_group("g/build", if poll == 0 { (10, 10, 1) } else { (20, 10, 1) })
+    })
+
+    expect outline(lines[..3]) == ["g: 2 of 4 groups", ".", "a"]
+    expect outline(lines[3..6]) == ["g: 2 of 4 groups", "build", "."]
+    expect outline(lines[6..]) == ["g: 3 of 4 groups", ".", "a", "build"]
+    expect lines[9].contains("over 2 polls, throttled in 10 of 20 periods, for 1s ALERT")
+  })
+}
+
+test "only a group's own alert or warning is printed past --entries" with scenarios {
+  scenarios.run(main, autostart: false, () => {
+    odd = ".j.0123456789abcdef.saving~"
+    for name in ["ci", "ci/a", "db", odd] { write_group("g/{name}") }
+    lines = run_agent("--tree --entries 1", polls: 2, _ => {
+      write_group("g/ci", (10, 9, 1))
+      write_group("g/db", (10, 5, 1))
+    })
+
+    expect outline(lines[..3]) == ["g: 2 of 5 groups", ".", odd]
+    expect outline(lines[3..]) == ["g: 3 of 5 groups", "ci", "db", odd]
+    for at in [2, 6] { expect lines[at].contains("groups may be missing") }
   })
 }
