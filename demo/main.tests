@@ -1,5 +1,8 @@
 import cpustat { FakeGroup }
-import system { Fs }
+import file_details
+import io
+import system { Disk, FakeDisk, Fs }
+import unix { FileControl, FileInfo }
 import server/scenarios { run_command, start_command, wait, write_file }
 
 fn build_status(edit tracker: Tracker) -> Text { status(edit tracker, "/sys/fs/cgroup/build") }
@@ -178,4 +181,62 @@ test "only a group's own alert or warning is printed past --entries" with scenar
     expect outline(lines[3..]) == ["g: 3 of 5 groups", "ci", "db", odd]
     for at in [2, 6] { expect lines[at].contains("groups may be missing") }
   })
+}
+
+// Each comes after those above it. One's name looks like an alert, and isn't one.
+table Job | path: Str {
+  top     | "/jobs"
+  decoy   | "/jobs/ALERT"
+  ci      | "/jobs/ci"
+  build   | "/jobs/ci/build"
+  db      | "/jobs/db"
+}
+
+type Small = Int where 0 <= it <= 3
+
+type Event =
+  | run(Small, Small)  // free periods and throttled periods
+  | recreate
+  | remove_limit
+  | set_listable(Bool)
+
+// Nothing happens to a group that went with its parent, until it's recreated.
+fn happen(edit group: FakeGroup, event: Event) {
+  folder = system.any_path(group.path)
+  if event != :recreate and not io.exists("{folder}/cgroup.procs") { return }
+  match event {
+    :run(free, throttled) => group.run(free + throttled, throttled)
+    :recreate => group.recreate()
+    :remove_limit => io.remove("{folder}/cpu.max", durable: false)
+    :set_listable(is_listable) =>
+      file_details.chmod(folder, if is_listable { 0o755 } else { 0o311 })
+  }
+}
+
+// This goes by what the line says. A group's own report is between its name and its quota.
+fn has_own_warning(line: Str) -> Bool {
+  report = line.cut_text("; effective quota").0.cut(':').1 else panic("a line begins with a name")
+  report.contains("ALERT") or line.contains("groups may be missing")
+}
+
+type Round = List<(Job, Event)> where it.size <= 8
+type Rounds = List<Round> where it.size <= 8
+type SmallWindow = Int where 1 <= it <= 3
+
+test "--entries cuts off no group's own alert or warning, and lets nothing else past" (
+  rounds: Rounds,
+  most: Small,
+  window: SmallWindow?,
+) with Fs, Disk, FileInfo, FileControl = FakeDisk.new() {
+  set_time_limit(120s)
+  var groups = List<FakeGroup>()
+  for job in Job.all { groups.push(FakeGroup.create(job.path)) }
+  var watcher = Watcher.new(window else 1), uncut = Watcher.new(window else 1)
+  for round in [List<(Job, Event)>()] + rounds {
+    for (job, event) in round { happen(edit groups[Int(job)], event) }
+    all = tree_status(edit uncut, "/jobs", Job.all.size, window)[1..]
+    wanted = all.first_items(most) + all[min(most, all.size)..].filter(has_own_warning)
+    heading = "/jobs: {wanted.size} of {all.size.with_noun("group", "groups")}"
+    expect tree_status(edit watcher, "/jobs", most, window) == [heading] + wanted
+  }
 }
