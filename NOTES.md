@@ -24,6 +24,7 @@
 10. The window that I choose changes nothing else in a report or an entry, and no file is read more
     often.
 11. However long an agent runs, what's kept for a group doesn't grow beyond its window.
+12. The demo never leaves out a group's own alert, or a warning that groups may be missing.
 
 ## Other rules
 ### One group
@@ -91,6 +92,8 @@
   by name, and then failures by name.
 - Quotas and ratios are compared as exact fractions. Names compare by their bytes on the disk, even if
   those aren't UTF-8, so "-.slice" comes before ".".
+- The entries that the demo prints past `--entries` keep the poll's order, and its heading counts them.
+  An ALERT that's only beside the group above doesn't get an entry printed.
 
 ### Fakes
 - A fake group can't be at / or at the working folder. Nor can it be read below /dev, where the fake

@@ -99,9 +99,9 @@ of 1,000 polls add about 30 KB for each group, and no time that could be measure
 ## The demo
 demo/main.stet is a whole agent. Build it with `stet build demo/main.stet -o tmp/demo`, and run
 `tmp/demo --polls 3 FOLDER` on the folders of one or more groups. `tmp/demo --tree --entries 5 FOLDER`
-watches a tree, and prints the first five entries of each poll. With `--window N`, either also prints
-each long delta, and ALERT then appears only beside one that covers N polls and has a ratio of 0.25 or
-more. In a tree, a group that was quiet in the latest poll can fall outside the entries that are printed.
+watches a tree, and prints the first five entries of each poll, and then each other one that has an
+ALERT of its own or says that groups may be missing. With `--window N`, either also prints each long
+delta, and ALERT then appears only beside one that covers N polls and has a ratio of 0.25 or more.
 
 ## Testing your alerts
 A test that says `with cpustat` gets a fake disk, where `FakeGroup` makes group folders at their usual

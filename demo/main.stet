@@ -1,6 +1,6 @@
 // A small agent. It polls the groups whose folders it's given, and prints how each is throttled.
-// With --tree, it watches every group in those folders, and prints the worst. With --window, it
-// also prints long deltas, and alerts on those.
+// With --tree, it watches every group in those folders, and prints the worst, and any other that
+// has an alert or may hide groups. With --window, it also prints long deltas, and alerts on those.
 
 import cli
 import cpustat { Tracker, Watcher, Window }
@@ -14,7 +14,7 @@ data Options {
   polls: cpustat.Count = 5,             // how many times to read each group
   interval: cpustat.PositiveTime = 1s,  // the time between polls
   tree: Bool,                           // watch every group in and below each folder
-  entries: cpustat.Count = 10,          // with --tree, how many groups to print in each poll
+  entries: cpustat.Count = 10,          // with --tree, how many groups to print, besides warnings
   window: Window?,                      // also print the last N polls' total, and alert only on it
 }
 
@@ -37,10 +37,27 @@ fn tree_status(
   window: Window? = none,
 ) -> List<Text> {
   entries = watcher.poll(grants.readable(top))
-  shown = entries.first_items(most)
+  first = entries.first_items(most)
+  shown = first + entries[first.size..].filter(entry => needs_attention(entry, window))
   heading = "{top}: {shown.size} of {entries.size.with_noun("group", "groups")}"
   [heading] + shown.map(entry => "  {describe_entry(entry, window)}")
 }
+
+// An alert above the group doesn't count, since that group has its own line.
+fn needs_attention(entry: cpustat.Entry, window: Window?) -> Bool {
+  entry.listing_error is not none
+    or (entry.outcome is :report(report) and raises_alert(report, window))
+}
+
+// With a window, only a long delta that fills it can raise one.
+fn raises_alert(report: cpustat.Report, window: Window?) -> Bool {
+  match window {
+    none => report.change is :delta(delta) and is_starved(delta)
+    some(full) => report.long_delta is some(long) and long.polls == full and is_starved(long.delta)
+  }
+}
+
+fn is_starved(delta: cpustat.Delta) -> Bool { delta.throttle_ratio() >= alert_ratio }
 
 fn describe_entry(entry: cpustat.Entry, window: Window?) -> Text {
   var parts = List<Text>()
@@ -56,7 +73,8 @@ fn describe_entry(entry: cpustat.Entry, window: Window?) -> Text {
   })
 
   if entry.most_throttled_above is some(above) {
-    parts.push("under {above.name}, {describe(above.delta, can_alert: window is none)}")
+    has_alert = window is none and is_starved(above.delta)
+    parts.push("under {above.name}, {describe(above.delta, has_alert)}")
   }
 
   if entry.listing_error is some(error) { parts.push("groups may be missing: {error}") }
@@ -67,22 +85,23 @@ fn describe_entry(entry: cpustat.Entry, window: Window?) -> Text {
 
 fn describe_report(report: cpustat.Report, window: Window?) -> Text {
   quota = report.snapshot.limit.processors().map(share => "{share.to_fixed(2)} processors")
+  has_alert = raises_alert(report, window)
   change = match report.change {
     :baseline(reason) => "new baseline ({reason.name})"
-    :delta(delta) => describe(delta, can_alert: window is none)
+    :delta(delta) => describe(delta, has_alert: has_alert and window is none)
   }
 
   var text = "{quota else "unlimited"}, {change}"
-  if window is some(full) and report.long_delta is some(long) {
+  if window is not none and report.long_delta is some(long) {
     polls = long.polls.with_noun("poll", "polls")
-    text.add("; over {polls}, {describe(long.delta, can_alert: long.polls == full)}")
+    text.add("; over {polls}, {describe(long.delta, has_alert)}")
   }
 
   text
 }
 
-fn describe(delta: cpustat.Delta, can_alert: Bool) -> Text {
-  alert = if can_alert and delta.throttle_ratio() >= alert_ratio { " ALERT" } else { "" }
+fn describe(delta: cpustat.Delta, has_alert: Bool) -> Text {
+  alert = if has_alert { " ALERT" } else { "" }
   periods = "{delta.throttled_periods} of {delta.periods} periods"
   "throttled in {periods}, for {delta.throttled_time}{alert}"
 }
