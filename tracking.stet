@@ -70,7 +70,19 @@ fn Tracker.poll_folder(edit self, folder: Folder) -> Report fails ReadError {
     old @previous is some(earlier)
       and earlier.identity == result.snapshot.identity
       and not (old @was_gone or old @was_reset)
-      and kept_counting(old @latest_counters, result.snapshot.counters)
+      and can_grow_to(old @latest_counters, result.snapshot.counters)
+  }
+
+  // If a failed poll reads a sign of a reset, no snapshot can then give a delta, whatever it holds
+  // and however many more polls fail first.
+  claim every observe_group(_, seen) failed _ {
+    if seen.counters is some(found) and not can_grow_to(old @latest_counters, found) {
+      @owes_baseline()
+    }
+  }
+
+  claim if (old self).owes_baseline() {
+    if succeeds { result.change is :baseline(_) } else { @owes_baseline() }
   }
 
   // The long delta goes back a window, through the snapshots that were reported since a baseline.
@@ -109,6 +121,10 @@ fn Tracker.poll_folder(edit self, folder: Folder) -> Report fails ReadError {
   @was_gone = false
   @was_reset = false
   Report { snapshot, change, long_delta }
+}
+
+spec fn Tracker.owes_baseline(self) -> Bool {
+  every snapshot: Snapshot { @change_to(snapshot) is :baseline(_) }
 }
 
 // Keeps the baseline, and adds each sign of a break that a failed poll has seen.

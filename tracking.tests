@@ -152,7 +152,7 @@ test "the first snapshot is the first, whatever failed before it" {
 }
 
 // What happens to a group before a poll. `swap` goes back and forth between two inodes.
-type Event = run | lose_period | lose_throttled_period | lose_time | swap
+type Event = run | overthrottle | lose_period | lose_throttled_period | lose_time | swap
 
 // What goes wrong in that poll, once it has read the counters.
 type Trouble = nothing | denied_limit | bad_limit | failed_last_look
@@ -198,6 +198,10 @@ test "every break that a poll could see is reported, and no other, whichever pol
         shown.counters.throttled_periods += 5
         shown.counters.throttled_time += 1s
       }
+      :overthrottle => {
+        shown.counters.periods += 10
+        shown.counters.throttled_periods += 11
+      }
       :lose_period => shown.counters.periods -= 1
       :lose_throttled_period => shown.counters.throttled_periods -= 1
       :lose_time => shown.counters.throttled_time -= 1us
@@ -212,8 +216,10 @@ test "every break that a poll could see is reported, and no other, whichever pol
 
     if events.has(:swap) {
       expect change == :baseline(:recreated)
-    } else if events.any(earlier => earlier != :run) {
+    } else if events.any(earlier => earlier is :lose_period | :lose_throttled_period | :lose_time) {
       expect change == :baseline(:counter_reset)
+    } else if events.has(:overthrottle) {
+      expect change == :baseline(:inconsistent)
     } else {
       expect change is some(:delta(delta)) and delta.periods == 10 * events.size
     }
