@@ -10,7 +10,8 @@
 ## Rules that must always hold
 1. No delta is ever negative, and each is exactly how much its counter grew.
 2. Every throttle ratio lies between zero and one.
-3. After a reset or a recreation, I get a new baseline and no delta.
+3. After a reset or a recreation, I get a new baseline and no delta. I never get a delta across a sign
+   of a reset that any poll has read.
 4. While a group just keeps counting, I get a delta, so no throttling is hidden from me.
 5. An unlimited quota is reported as unlimited, and nothing is ever divided by zero.
 6. The package reads only within the folder that I grant, and changes nothing. That goes for watching
@@ -36,7 +37,8 @@
     between two polls.
   - A group is recreated between two polls and gets its old inode, as it can on an old kernel, and
     does on ext4.
-- If more periods were throttled than were run between two snapshots, the later one is a new baseline.
+- If more periods were throttled than were run from one reading of the counters to the next, whether or
+  not those polls failed, the next snapshot is an `inconsistent` baseline. Any other reason comes first.
   So a poll that catches a period half counted can cost one delta, which is a limit of rule 4.
 - The ratio is 0 when no periods were run.
 - A change of quota or period doesn't start a new baseline.
@@ -51,9 +53,9 @@
   group turns out to be `gone`.
 - Once a poll has failed with `gone` or `no_controller`, the next snapshot is a new baseline. So it is
   if a failed poll found a new identity, or if a counter went backward from one reading to the next,
-  whether or not those polls failed. Otherwise the baseline stays, and the next delta covers the gap.
-- That baseline's reason is `first` if no poll has succeeded yet, `recreated` if the group was gone or
-  had a new identity, and otherwise `counter_reset`.
+  whether or not those polls failed. That baseline's reason is `first` if no poll has succeeded yet,
+  `recreated` if the group was gone or had a new identity, and otherwise `counter_reset`.
+- If failed polls saw no reason for a baseline, the next delta covers the gap.
 
 ### Long deltas
 - A window is from 1 to 1,000 polls, and is 1 unless one is chosen. In a tree, each group fills its own.

@@ -170,7 +170,9 @@ Tracking a group:
 - A later one is a `:recreated` baseline if any poll since the last snapshot, even one that failed,
   found a new identity or failed with `:gone`.
 - Otherwise it's a `:counter_reset` if any of those polls read a counter that had gone backward, or
-  failed with `:no_controller`. If none did, it's compared with the last snapshot.
+  failed with `:no_controller`.
+- Otherwise it's `:inconsistent` if more periods were throttled than run from any one reading of the
+  counters to the next, whether or not those polls failed. If not, it's compared with the last snapshot.
 
 Long deltas:
 - A report has a long delta exactly when it has a delta.

@@ -41,22 +41,21 @@ pub fn compare(earlier: Snapshot, later: Snapshot) -> Change uses nothing {
 
   if later.identity != earlier.identity { return :baseline(:recreated) }
   if later.counters.is_behind(earlier.counters) { return :baseline(:counter_reset) }
-
-  periods = later.counters.periods - earlier.counters.periods
-  throttled_periods = later.counters.throttled_periods - earlier.counters.throttled_periods
-  throttled_time = later.counters.throttled_time - earlier.counters.throttled_time
-
-  // The kernel prints its counters without a lock, so a snapshot can catch a period that's only
-  // half counted. A reset can look the same, so neither snapshot is trusted to give a ratio.
-  if throttled_periods > periods { return :baseline(:inconsistent) }
-
-  :delta(Delta { periods, throttled_periods, throttled_time })
+  if later.counters.is_inconsistent_with(earlier.counters) { return :baseline(:inconsistent) }
+  :delta(later.counters.growth_since(earlier.counters))
 }
 
 fn Counters.is_behind(self, earlier: Counters) -> Bool {
   @periods < earlier.periods
     or @throttled_periods < earlier.throttled_periods
     or @throttled_time < earlier.throttled_time
+}
+
+// Whether more periods were throttled than were run. The kernel prints its counters without a lock,
+// so a reading can catch a period that's only half counted. A reset can look the same, so neither
+// reading is trusted to give a ratio.
+fn Counters.is_inconsistent_with(self, earlier: Counters) -> Bool {
+  @throttled_periods - earlier.throttled_periods > @periods - earlier.periods
 }
 
 // Whether every counter is at least what it was, from `a` to `b`.

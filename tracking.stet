@@ -14,6 +14,7 @@ pub type Tracker {
   // can be reused, and new counters can pass the old ones.
   was_gone: Bool = false,
   was_reset: Bool = false,
+  was_inconsistent: Bool = false,
 }
   claim @history.counters.last() == @previous?.counters
 
@@ -60,7 +61,7 @@ fn Tracker.poll_folder(edit self, folder: Folder) -> Report fails ReadError {
       and result.change == (old self).change_to(snapshot)
       and @previous == snapshot
       and @latest_counters == snapshot.counters
-      and not (@was_gone or @was_reset)
+      and not (@was_gone or @was_reset or @was_inconsistent)
   }
 
   claim every observe_group(_, seen) failed error { self == (old self).after_failure(error, seen) }
@@ -69,7 +70,7 @@ fn Tracker.poll_folder(edit self, folder: Folder) -> Report fails ReadError {
   claim if succeeds and result.change is :delta(_) {
     old @previous is some(earlier)
       and earlier.identity == result.snapshot.identity
-      and not (old @was_gone or old @was_reset)
+      and not (old @was_gone or old @was_reset or old @was_inconsistent)
       and can_grow_to(old @latest_counters, result.snapshot.counters)
   }
 
@@ -120,6 +121,7 @@ fn Tracker.poll_folder(edit self, folder: Folder) -> Report fails ReadError {
   @latest_counters = snapshot.counters
   @was_gone = false
   @was_reset = false
+  @was_inconsistent = false
   Report { snapshot, change, long_delta }
 }
 
@@ -143,6 +145,12 @@ fn Tracker.after_failure(take self, error: ReadError, seen: Sighting) -> Tracker
       or error is :no_controller
       or (seen.counters is some(found) and not kept_counting(@latest_counters, found)))
 
+  claim result.was_inconsistent
+    == (@was_inconsistent
+      or (seen.counters is some(found)
+        and kept_counting(@latest_counters, found)
+        and not can_grow_to(@latest_counters, found)))
+
   var next = self
   match error {
     :gone => next.was_gone = true
@@ -155,7 +163,12 @@ fn Tracker.after_failure(take self, error: ReadError, seen: Sighting) -> Tracker
   }
 
   if seen.counters is some(counters) {
-    if counters.is_behind(next.latest_counters) { next.was_reset = true }
+    if counters.is_behind(next.latest_counters) {
+      next.was_reset = true
+    } else if counters.is_inconsistent_with(next.latest_counters) {
+      next.was_inconsistent = true
+    }
+
     next.latest_counters = counters
   }
 
@@ -169,6 +182,8 @@ fn Tracker.change_to(self, snapshot: Snapshot) -> Change {
       result == :baseline(:recreated)
     } else if @was_reset or not kept_counting(@latest_counters, snapshot.counters) {
       result == :baseline(:counter_reset)
+    } else if @was_inconsistent or not can_grow_to(@latest_counters, snapshot.counters) {
+      result == :baseline(:inconsistent)
     } else {
       is_change_between(earlier, snapshot, result)
     }
@@ -178,6 +193,10 @@ fn Tracker.change_to(self, snapshot: Snapshot) -> Change {
   if @was_gone or snapshot.identity != previous.identity { return :baseline(:recreated) }
   if @was_reset or snapshot.counters.is_behind(@latest_counters) {
     return :baseline(:counter_reset)
+  }
+
+  if @was_inconsistent or snapshot.counters.is_inconsistent_with(@latest_counters) {
+    return :baseline(:inconsistent)
   }
 
   compare(previous, snapshot)
