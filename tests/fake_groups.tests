@@ -255,3 +255,24 @@ test "the reports agree with what happened to the group" (version: Version, step
     }
   }
 }
+
+fn periods_shown() -> Int {
+  cpustat.read_snapshot(grants.readable("/sys/fs/cgroup/build")).counters.periods
+}
+
+test "a fake group leaves its successor alone, until it's recreated in its place" {
+  var first = FakeGroup.create("/sys/fs/cgroup/build")
+  first.run(periods: 100)
+  if each(true, false) { first.delete() }
+  var second = FakeGroup.create("/sys/fs/cgroup/build")
+  second.run(periods: 2)
+  expect first.run(periods: 1) fails :gone
+  expect first.set_limit(unlimited) fails :gone
+  expect first.reset_counters() fails :gone
+  first.delete()
+  expect periods_shown() == 2
+
+  first.recreate()
+  expect periods_shown() == 0
+  expect second.run(periods: 1) fails :gone
+}
