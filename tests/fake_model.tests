@@ -97,7 +97,7 @@ fn act(edit handle: Handle, edit kernel: Kernel, place: Place, action: Action) {
   match action {
     :delete => {
       handle.fake.delete()
-      kernel.delete(place)
+      if is_alive or not kernel.groups.has(place.label) { kernel.delete(place) }
     }
     :recreate => {
       handle.fake.recreate()
@@ -122,7 +122,9 @@ fn act(edit handle: Handle, edit kernel: Kernel, place: Place, action: Action) {
   }
 }
 
-type Step = create(Place) | act(Place, Action) | poll
+// A test keeps two fake groups for each place, of which at most one is alive.
+type Slot = left | right
+type Step = create(Place, Slot) | act(Place, Slot, Action) | poll
 type Steps = List<Step> where it.size <= 40
 
 test "fake groups give the polls that real ones would, whatever is done in whatever order" (
@@ -131,16 +133,28 @@ test "fake groups give the polls that real ones would, whatever is done in whate
   steps: Steps,
 ) {
   set_time_limit(120s)
-  var kernel = Kernel {}, handles = List<Handle>()
-  for place in Place.all { handles.push(create(edit kernel, top, place, version)) }
+  var kernel = Kernel {}, handles = Map<(Place, Slot), Handle>()
+  for place in Place.all {
+    for slot in Slot.all {
+      handles[(place, slot)] = create(edit kernel, top, place, version)
+    }
+  }
 
   // Whatever the steps have left behind, the tree can then be replaced and deleted.
-  ending: List<Step> = [:poll, :act(:top, :recreate), :poll, :act(:top, :delete), :poll, :poll]
+  ending: List<Step> = [
+    :poll,
+    :act(:top, :right, :recreate),
+    :poll,
+    :act(:top, :right, :delete),
+    :poll,
+    :poll,
+  ]
+
   var watcher = Watcher.new(), known = Map<Text, Group?>()
   for step in steps + ending {
     match step {
-      :create(place) => handles[Int(place)] = create(edit kernel, top, place, version)
-      :act(place, action) => act(edit handles[Int(place)], edit kernel, place, action)
+      :create(place, slot) => handles[(place, slot)] = create(edit kernel, top, place, version)
+      :act(place, slot, action) => act(edit handles[(place, slot)], edit kernel, place, action)
       :poll => {
         entries = watcher.poll(grants.readable(system.any_path(top.path)))
         expect entries.sorted_by(entry => entry.name[..]).map(describe) == kernel.poll(edit known)
