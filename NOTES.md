@@ -26,6 +26,8 @@
     often.
 11. However long an agent runs, what's kept for a group doesn't grow beyond its window.
 12. The demo never leaves out a group's own alert, or a warning that groups may be missing.
+13. Whatever I create, run, delete or recreate, and in any order, fake groups give the polls that real
+    ones would.
 
 ## Other rules
 ### One group
@@ -101,3 +103,6 @@
 - A fake group can't be at / or at the working folder. Nor can it be read below /dev, where the fake
   disk's files are devices.
 - A fake group without a controller can be told to run or given a limit, and never shows either.
+- A fake group that's created or recreated below a deleted one gets plain folders above it, which have
+  `no_controller`. They aren't the deleted group's successor, so deleting it again removes all of them.
+- The fakes keep a file of their own on the fake disk, /.fake_groups, which a test has to leave there.

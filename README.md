@@ -120,8 +120,10 @@ test "a starved build raises an alert, and a recreated one doesn't" with cpustat
 ```
 
 `create` also takes a `limit`, a `version` and `has_controller`, and a group has `set_limit`,
-`reset_counters` and `delete`. Deleting or recreating a group deletes those below it, and changing a
-deleted group fails with `:gone`. To make a tree, create each parent before its children.
+`reset_counters` and `delete`. Deleting or recreating a group deletes those below it, and so does
+creating another in its place. Changing a group that has been deleted or replaced fails with `:gone`,
+and deleting it leaves its successor alone. `recreate` brings it back, in place of any other. To make a
+tree, create each parent before its children.
 
 ```stet
 test "a job is starved when its parent is" with cpustat {
@@ -225,5 +227,7 @@ The grant refuses a link out of the folder, on every read. A script tests that o
 - Finding a tree's groups: that every folder is found and no link is, which entries get a listing's
   error, and that a known group is only left out of the search if it's missing. Tests compare a
   watcher with a model that polls each group alone, and a script watches 10,000 groups on a real disk.
-- The demo and the fake groups. Like the other tests, they follow the kernel's formats, but no test
+- The demo, including that `--entries` never cuts off a group's own alert or a listing's error.
+- The fake groups. Tests compare their polls with a model of the kernel's, after any order of creating,
+  running, deleting and recreating. Like the other tests, they follow the kernel's formats, but no test
   makes a real control group.

@@ -13,17 +13,22 @@ import system { Disk, FakeDisk, Fs }
 with Fs, Disk = replaceable(FakeDisk.new())
 
 // Plays the kernel's part for one group. Each method updates the group's files. Those that
-// change a group fail with :gone if it has been deleted.
+// change a group fail with :gone if it has been deleted or replaced.
 pub type FakeGroup {
   pub readonly path: Text,
   version: Version,
   limit: Limit,
   has_controller: Bool,
   counters: Counters = no_counts,
+  logged_to: Size = 0,  // Where this group's own entry in the creation log ends.
 }
 
-// Creates the folder of a group that hasn't run yet. Create a parent before its children. A group
-// without the cpu controller never shows a limit or counters.
+// A file that has the path of each group that's been created on its disk, in order. It's outside
+// every group, so it outlasts them, and no poll sees it.
+const creation_log = "/.fake_groups"
+
+// Creates the folder of a group that hasn't run yet, in place of any other. Create a parent before
+// its children. A group without the cpu controller never shows a limit or counters.
 pub fn FakeGroup.create(
   path: Str,
   limit: Limit = Limit { quota: :limited(50ms), period: 100ms },
@@ -77,9 +82,15 @@ pub fn FakeGroup.reset_counters(edit self) fails ReadError {
   @write_files()
 }
 
-// Removes the folder and all that's in it. Only a group's own `recreate` brings it back.
+// Removes the folder and all that's in it, unless another group has the path now. Only a group's
+// own `recreate` brings it back.
 // A package can't reach the fake disk's links, so a test that has made any here removes them first.
 pub fn FakeGroup.delete(edit self) {
+  if @is_path_taken() and @has_successor() { return }
+  @remove_folder()
+}
+
+fn FakeGroup.remove_folder(self) {
   inside = "{@path}/"
   Fs.files.retain((name, _) => not name.starts_with(inside))
 
@@ -99,9 +110,11 @@ pub fn FakeGroup.delete(edit self) {
 // path is a use that does nothing else, and that a test's faults and lists of calls don't see.
 fn apply_removals() { Fs.mount("") }
 
-// Replaces the group with a new one that has the same name and limit, and hasn't run yet.
+// Replaces whichever group has the path with a new one that has this limit, and hasn't run yet.
 pub fn FakeGroup.recreate(edit self) {
-  @delete()
+  @remove_folder()
+  Fs.files.get_or_insert(creation_log, []).extend(@log_entry())
+  @logged_to = Fs.files[creation_log].size
   @write("cgroup.procs", "")
   @counters = no_counts
   @write_files()
@@ -114,11 +127,21 @@ pub fn FakeGroup.recreate(edit self) {
   Fs.mount(@path)
 }
 
-// Only the disk knows this, since a group also goes when its parent does. Every real group has
-// this file, and a plain folder doesn't.
+// Only the disk knows this, since a group also goes when its parent does, or when another is
+// created in its place.
 fn FakeGroup.check_exists(self) {
-  if not Fs.files.has("{@path}/cgroup.procs") { fail ReadError.gone }
+  if not @is_path_taken() or @has_successor() { fail ReadError.gone }
 }
+
+// Every real group has this file, and a plain folder doesn't.
+fn FakeGroup.is_path_taken(self) -> Bool { Fs.files.has("{@path}/cgroup.procs") }
+
+fn FakeGroup.has_successor(self) -> Bool {
+  Fs.files[creation_log][@logged_to..].contains(@log_entry())
+}
+
+// No path has a zero byte, so one's entry is never part of another's.
+fn FakeGroup.log_entry(self) -> Text { "\0{@path}\0" }
 
 // The names and formats are written out here, so that the package's tests check its parser against
 // them.
