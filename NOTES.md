@@ -1,11 +1,7 @@
 # Notes
 
 ## Open questions
-- **Should a long delta reach back past a baseline?** As asked for, it goes back a whole window, or to
-  the group's first snapshot. Across a reset or a recreation that would break rules 1 to 3, so every
-  baseline has no long delta, and starts the window again. That includes an `inconsistent` one, which
-  may be a reset. If it was only a period caught half counted, an alert that waits for a full window is
-  quiet for that many polls, for nothing.
+None.
 
 ## Rules that must always hold
 1. No delta is ever negative, and each is exactly how much its counter grew.
@@ -63,6 +59,8 @@
 - A window is from 1 to 1,000 polls, and is 1 unless one is chosen. In a tree, each group fills its own.
 - A report has a long delta exactly when it has a delta. It's the growth since the snapshot a window
   ago, or since the latest baseline if that's nearer.
+- No long delta reaches back past a baseline, even an `inconsistent` one. The owner has accepted that a
+  period caught half counted then quiets an alert that waits for a full window, for that many polls.
 - Only polls that gave a snapshot count, so after failed polls a full window covers more time.
 - A reset or a recreation that's missed, as above, makes every long delta that spans it too small.
 - The order of a tree's entries and the most throttled group above go by the latest poll's deltas.
@@ -85,6 +83,8 @@
   as its listing's. The other names are still searched.
 - The system refuses a path of more than about 4,000 bytes. A group that far below the top is
   `unreadable` and has a listing's error, and those below it aren't found.
+- So it is for a group whose name the grant refuses, such as `.j.0123456789abcdef.saving~`. That's a
+  limit of rule 7, which the owner has accepted, since the group can be read alone.
 - The effective quota goes by the group and those above it, in this poll. It's unknown if one failed,
   other than with `no_controller`, or none gave a snapshot. Otherwise it's the quota that allows the
   fewest processors, and on a tie the deepest, or unlimited if none has a quota.
@@ -102,6 +102,8 @@
 ### Fakes
 - A fake group can't be at / or at the working folder. Nor can it be read below /dev, where the fake
   disk's files are devices.
+- A fake group can't be created through a link, and a test with thousands of them is slow. The owner
+  has accepted both.
 - A fake group without a controller can be told to run or given a limit, and never shows either.
 - A fake group that's created or recreated below a deleted one gets plain folders above it, which have
   `no_controller`. They aren't the deleted group's successor, so deleting it again removes all of them.

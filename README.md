@@ -57,6 +57,9 @@ A `LongDelta` has a `delta`, and the number of `polls` that it covers. **Every b
 again,** and has no long delta, so `polls` then counts up from 1. A poll that fails takes no place in
 the window, and a change of quota makes no difference to it. The window changes nothing else.
 
+No long delta reaches back past a baseline, even an `:inconsistent` one. That can be just a period that
+was caught half counted, and it still quiets an alert like this one until the window has filled again.
+
 ## Watching a tree
 A `Watcher` finds and polls the top folder and every folder below it, as jobs come and go.
 
@@ -79,6 +82,9 @@ fn starved_groups(edit watcher: cpustat.Watcher) -> List<Text> {
 **Grant the whole top folder,** with `grants.readable`. A grant from `grants.readable_files` hides the
 folders below it, with no error. **Quotas above the top aren't seen,** and nor is throttling there, so
 grant the highest folder that matters.
+
+**A watcher can't read a group whose name its grant refuses,** such as `.j.0123456789abcdef.saving~`,
+or find those below it. Its entry has a `listing_error`, which says that groups may be missing.
 
 | An `Entry`'s field | What it holds |
 |-|-|
@@ -138,7 +144,11 @@ test "a job is starved when its parent is" with cpustat {
 A package isn't allowed to set modes or touch links, even on a fake disk, so your test does that
 itself. Write `with Fs, Disk, FileInfo, FileControl = FakeDisk.new()` in place of `with cpustat`, as
 tests/stories.tests does. `file_details.chmod(path, 0o311)` then stops a fake group from being listed.
-Remove any link that you make in a group before you delete or recreate it, or the link stays.
+Remove any link that you make in a group before you delete or recreate it, or the link stays, and
+so does the folder, with its old identity.
+
+A fake group can't be created through a link, so give it the path that the link leads to. A test with
+thousands of fake groups is slow: creating 2,000, and running and polling each three times, took 13 s.
 
 ## What's proved
 Reading a group:

@@ -96,6 +96,13 @@ test "a name that can't be looked up doesn't hide the groups beside it" {
   expect entry_for(poll(edit watcher), ".").listing_error == io.Error { path: "b", reason: :denied }
 }
 
+test "a group whose name the grant refuses is unreadable, and says that groups may be missing" {
+  odd = ".j.0123456789abcdef.saving~"
+  _ = create_all([".", odd, "{odd}/build", "db"])
+  var watcher = Watcher.new()
+  expect by_name(edit watcher) == [".: first", "{odd}: unreadable, unlisted", "db: first"]
+}
+
 test "a group that goes just after it's found is gone, with no listing error" {
   var groups = create_all([".", "a"]), watcher = Watcher.new()
   listed = grants.readable("/tree").list(".")
