@@ -107,4 +107,5 @@ None.
 - A fake group without a controller can be told to run or given a limit, and never shows either.
 - A fake group that's created or recreated below a deleted one gets plain folders above it, which have
   `no_controller`. They aren't the deleted group's successor, so deleting it again removes all of them.
+- A `FakeGroup` holds its own counters and limit, so a copy of one doesn't know what the other has run.
 - The fakes keep a file of their own on the fake disk, /.fake_groups, which a test has to leave there.
