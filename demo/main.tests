@@ -75,10 +75,31 @@ test "with a window, nothing above a group raises an alert on its line" with cpu
 // A group's periods, throttled periods and seconds throttled.
 type Counts = (Int, Int, Int)
 
-fn write_group(folder: Str, counts: Counts = (0, 0, 0)) {
-  write_file("{folder}/cpu.max", "max 100000\n")
+fn write_group(folder: Str, counts: Counts = (0, 0, 0), quota: Str = "max") {
+  write_file("{folder}/cpu.max", "{quota} 100000\n")
   periods = "nr_periods {counts.0}\nnr_throttled {counts.1}\n"
   write_file("{folder}/cpu.stat", "{periods}throttled_usec {counts.2 * 1_000_000}\n")
+}
+
+test "each folder is polled in turn, and one that's missing doesn't stop the rest" with scenarios {
+  scenarios.run(main, autostart: false, () => {
+    write_group("a", quota: "50000")
+    write_group("b")
+    agent = start_command("--polls 2 a missing b")
+    wait(500ms)
+    write_group("a", (4, 1, 1), quota: "50000")
+    write_group("b", (5, 1, 1))
+    expect agent.wait_for_exit(2s) == 0
+    expect agent.stdout() == """
+      a: 0.50 processors, new baseline (first)
+      missing: the group doesn't exist
+      b: unlimited, new baseline (first)
+      a: 0.50 processors, throttled in 1 of 4 periods, for 1s ALERT
+      missing: the group doesn't exist
+      b: unlimited, throttled in 1 of 5 periods, for 1s
+
+      """
+  })
 }
 
 // Runs the agent on the group g, and calls `between` after each of its polls but the last.

@@ -71,3 +71,8 @@ test "a deleted group with two levels below it is gone" {
   groups[0].delete()
   for path in paths { expect cpustat.read_snapshot(folder(path)) fails :gone }
 }
+
+test "creating a parent after its child deletes the child" {
+  var groups = create(["ci/job", "ci"])
+  expect groups["ci/job"].run(periods: 1) fails :gone
+}

@@ -1,12 +1,14 @@
 // Checks which groups a watcher finds, keeps and forgets.
 
-import cpustat { FakeGroup, Watcher }
+import cpustat { FakeGroup, Tracker, Watcher }
 import file_details
 import grants
 import io
 import system { Disk, FakeDisk, Fs }
 import unix { FileControl, FileInfo }
-import ./trees { create_all, entry_for, poll, summary }
+import ./trees {
+  above, create_all, entry_for, limit_of, poll, quota_of, summaries, summary, unlimited,
+}
 
 with Fs, Disk, FileInfo, FileControl = FakeDisk.new()
 
@@ -139,4 +141,41 @@ test "each file is read once in a poll, whatever the window, and nothing is chan
   }
 
   expect Fs.changes_tried == changes
+}
+
+test "a group whose name begins with a dot is like any other" {
+  _ = FakeGroup.create("/tree", unlimited)
+  var cache = FakeGroup.create("/tree/.cache", limit_of(50ms)), watcher = Watcher.new()
+  _ = FakeGroup.create("/tree/.cache/job", unlimited)
+  expect summaries(edit watcher) == [".: first", ".cache: first", ".cache/job: first"]
+
+  cache.run(10, 4, 1s)
+  entries = poll(edit watcher)
+  expect entries.map(summary) == [".cache: 4/10", ".: 0/0", ".cache/job: 0/0"]
+  expect quota_of(entries, ".cache/job") == "50ms/100ms from .cache"
+  expect above(entries, ".cache/job") == ".cache: 4/10, 1s"
+}
+
+test "a renamed group is new, with those below it, and their old names are gone" {
+  _ = create_all([".", "a", "a/job"])
+  var watcher = Watcher.new()
+  _ = poll(edit watcher)
+  io.rename("/tree/a", "/tree/b")
+  expect summaries(edit watcher) == [".: 0/0", "b: first", "b/job: first", "a: gone", "a/job: gone"]
+  expect summaries(edit watcher) == [".: 0/0", "b: 0/0", "b/job: 0/0"]
+}
+
+test "a file that's a link within its folder is followed alone and at the top, but not below it" {
+  _ = create_all([".", "job"])
+  io.rename("/tree/job/cpu.max", "/tree/job/other")
+  file_details.make_symlink("other", "/tree/job/cpu.max")
+  job = grants.readable("/tree/job")
+  var tracker = Tracker.new(), at_job = Watcher.new(), at_top = Watcher.new()
+  expect tracker.poll(job).snapshot.limit.processors() == 0.5
+  expect entry_for(at_job.poll(job), ".").outcome is :report(report)
+    and report.snapshot.limit.processors() == 0.5
+
+  entry = entry_for(poll(edit at_top), "job")
+  expect entry.outcome == :failure(:unreadable(io.Error { path: "cpu.max", reason: :denied }))
+  expect entry.effective_quota == :unknown
 }

@@ -3,7 +3,7 @@
 import cpustat { FakeGroup, Watcher }
 import grants
 import system { Fs }
-import ./trees { above, create_all, entry_for, limit_of, poll, quota_of, unlimited }
+import ./trees { above, create_all, entry_for, limit_of, poll, quota_of, summary, unlimited }
 
 with cpustat
 
@@ -72,4 +72,14 @@ test "time throttled doesn't make a group throttled if its ratio is zero" {
   _ = poll(edit watcher)
   groups["."].run(periods: each(0, 10), throttled_time: 1s)
   expect above(poll(edit watcher), "a") == "none"
+}
+
+test "a quota doesn't count if its folder has no cpu.stat" {
+  Fs.write_file("/tree/cpu.max", "50000 100000")
+  _ = FakeGroup.create("/tree/job", unlimited)
+  var watcher = Watcher.new()
+  entries = poll(edit watcher)
+  expect entries.map(summary) == ["job: first", ".: no_controller"]
+  expect quota_of(entries, "job") == "unlimited"
+  expect quota_of(entries, ".") == "unknown"
 }

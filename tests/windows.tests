@@ -133,6 +133,41 @@ test "a long delta can be as large as a counter" {
   expect long_growth(poll(edit tracker)) == "{most}, {most}, 0s over 2"
 }
 
+// Polls the group once its cpu.stat says this.
+fn poll_stat(edit tracker: Tracker, stat: Str) -> Report {
+  Fs.write_file("/group/cpu.stat", stat)
+  poll(edit tracker)
+}
+
+test "deltas go on when a count passes 2^31, and start again when it wraps" {
+  _ = FakeGroup.create("/group")
+  var tracker = Tracker.new(window: 3)
+  for (periods, throttled, own, long) in [
+    (2147483640, 0, "first", "none"),
+    (-2147483646, 5, "10, 5, 0s", "10, 5, 0s over 1"),
+    (-1, 5, "2147483645, 0, 0s", "2147483655, 5, 0s over 2"),
+    (3, 5, "counter_reset", "none"),
+  ] {
+    stat = "nr_periods {periods}\nnr_throttled {throttled}\nthrottled_usec 0\n"
+    report = poll_stat(edit tracker, stat)
+    expect own_growth(report) == own and long_growth(report) == long
+  }
+}
+
+test "version 1's nanoseconds are rounded down before they're subtracted" {
+  _ = FakeGroup.create("/group", version: :v1)
+  var tracker = Tracker.new(window: 2)
+  for (periods, throttled, nanos, own, long) in [
+    (0, 0, 1999, "first", "none"),
+    (10, 1, 3001, "10, 1, 0.002ms", "10, 1, 0.002ms over 1"),
+    (20, 2, 3999, "10, 1, 0s", "20, 2, 0.002ms over 2"),
+  ] {
+    stat = "nr_periods {periods}\nnr_throttled {throttled}\nthrottled_time {nanos}\n"
+    report = poll_stat(edit tracker, stat)
+    expect own_growth(report) == own and long_growth(report) == long
+  }
+}
+
 test "each group in a tree has its own long delta, and the order goes by the latest poll" {
   _ = FakeGroup.create("/tree", has_controller: false)
   var ci = FakeGroup.create("/tree/ci"), watcher = Watcher.new(window: 3)
