@@ -1,98 +1,120 @@
-// Says what a read has seen of a group's folder, for claims.
+// Reads a snapshot from one group's folder, or says why it can't.
 
 part of cpustat
 
-// Whether the snapshot's counters and limit are what the files that were read say.
-spec fn files_state(snapshot: Snapshot) -> Bool {
-  any Folder.read_text(_, name) returned stat {
-    name == "cpu.stat"
-      and states_counters(stat, snapshot.counters)
-      and if is_v1_stat(stat) {
-        v1_files_state(snapshot.limit)
-      } else {
-        v2_file_states(snapshot.limit)
-      }
-  }
-}
+// The only files that are ever read. For one group, an agent can grant just these, with
+// grants.readable_files. Such a grant would hide a tree's groups from a Watcher.
+pub const file_names: List<Text> = [stat_file, v2_limit_file, v1_quota_file, v1_period_file]
 
-spec fn v1_files_state(limit: Limit) -> Bool {
-  any Folder.read_text(_, quota_name) returned quota {
-    any Folder.read_text(_, period_name) returned period {
-      quota_name == "cpu.cfs_quota_us"
-        and period_name == "cpu.cfs_period_us"
-        and states_v1_limit(quota, period, limit)
+pub type ReadError =
+  | gone           // The group doesn't exist, or was deleted while it was being read.
+  | no_controller  // The folder has no quota files, as when the group's cpu controller is off.
+  | malformed(BadField)
+  | unreadable(io.Error)
+
+// A field that's missing, repeated, or not a value that the kernel writes.
+pub data BadField { file: Text, field: Text }
+
+pub ReadError is Shown {
+  fn text(self) -> LogLine {
+    match self {
+      :gone => "the group doesn't exist"
+      :no_controller => "the folder has no processor quota files"
+      :malformed(bad) => "{bad.file}: bad or missing {bad.field}"
+      :unreadable(error) => "{error}"
     }
   }
 }
 
-spec fn v2_file_states(limit: Limit) -> Bool {
-  any Folder.read_text(_, name) returned text { name == "cpu.max" and states_v2_limit(text, limit) }
+// Reads the quota, period and counters of the group whose folder this is.
+pub fn read_snapshot(folder: grants.Readable) -> Snapshot fails ReadError uses files.read {
+  claim never uses files except [observe_group]
+  claim before observe_group(group, _) { identical(group.grant, folder) and group.name == "." }
+  claim observe_group.calls.size == 1
+  claim succeeds == (observe_group returned _)
+  claim if succeeds { last observe_group returned snapshot and result == snapshot }
+  claim if fails error { observe_group failed error }
+
+  var seen = Sighting {}
+  observe_group(Folder { grant: folder }, edit seen)
 }
 
-// Whether this file is cpu.stat, or holds the limit in the version that cpu.stat has shown.
-spec fn is_needed(name: Str) -> Bool {
-  name == "cpu.stat"
-    or any Folder.read_text(_, earlier) returned stat {
-      earlier == "cpu.stat"
-        and if is_v1_stat(stat) {
-          name == "cpu.cfs_quota_us" or name == "cpu.cfs_period_us"
-        } else {
-          name == "cpu.max"
-        }
+// What a read has found so far. It can show a reset or a recreation even if the read then fails.
+type Sighting { identity: Identity? = none, counters: Counters? = none }
+
+// Reads a snapshot, and leaves what it found on the way in `seen`.
+fn observe_group(folder: Folder, edit seen: Sighting) -> Snapshot fails ReadError {
+  proved require seen == Sighting {}
+
+  claim never uses files except [Folder.read_text, Folder.stat]
+  claim before Folder.read_text(handle, name) { identical(handle, folder) and file_names.has(name) }
+
+  claim before Folder.stat(handle) { identical(handle, folder) }
+
+  // The snapshot is what the group's files said, and they all belonged to the group that it names.
+  claim if succeeds { files_state(result) and every_look_found(result.identity) }
+
+  // Only its version's files are read, once each, and the folder is looked at before and after.
+  claim before Folder.read_text(_, name) {
+    is_needed(name) and Folder.read_text(file: name) never called and Folder.stat returned _
+  }
+
+  claim after Folder.read_text failed _ { Folder.stat called }
+  claim after Folder.read_text returned _ {
+    if succeeds { Folder.stat returned _ } else { Folder.stat called }
+  }
+
+  // Every failure has its cause, so a sound group is always read.
+  claim (fails :gone) == was_seen_to_go()
+  claim if fails :no_controller { was_seen_without_controller() }
+  claim if fails :malformed(_) { was_bad_text_read() }
+  claim if fails :unreadable(error) { was_refused(error) }
+
+  // A sign that the counters were lost is never passed off as a failure that keeps the baseline.
+  claim if was_seen_without_controller() { fails :no_controller or fails :gone }
+
+  // Nor is what the read found lost when it fails.
+  claim if not (fails :gone) { is_identity_seen(seen.identity) }
+  claim are_counters_seen(seen.counters)
+
+  // The group can be deleted or replaced between any two reads. Checking its identity afterward
+  // keeps two groups' files out of one snapshot, and finds the real cause of a failed read.
+  identity = read_identity(folder)
+  seen.identity = identity
+  (limit, counters) = read_files(folder, edit seen) catch error {
+    // If this look fails too, the first failure stands, since it may show that counters were lost.
+    later = read_identity(folder) catch :unreadable(_) { fail error }
+    fail if later == identity { error } else { ReadError.gone }
+  }
+
+  if read_identity(folder) != identity { fail :gone }
+  Snapshot { identity, limit, counters }
+}
+
+// The folder's time is no part of its identity, since that changes while a group lives.
+fn read_identity(folder: Folder) -> Identity {
+  found = folder.stat() catch error { fail ReadError.unreadable(error) }
+  stat = found else fail ReadError.gone
+  Identity { device: stat.device, inode: stat.inode }
+}
+
+fn read_files(folder: Folder, edit seen: Sighting) -> (Limit, Counters) {
+  (version, counters) = parse_stat(read_file(folder, stat_file))
+  seen.counters = counters
+  limit = match version {
+    :v1 => parse_v1_limit(read_file(folder, v1_quota_file), read_file(folder, v1_period_file))
+    :v2 => parse_v2_limit(read_file(folder, v2_limit_file))
+  }
+
+  (limit, counters)
+}
+
+fn read_file(folder: Folder, name: Str) -> Text {
+  folder.read_text(name) catch error {
+    fail if error.reason is :missing {
+      ReadError.no_controller
+    } else {
+      ReadError.unreadable(error)
     }
-}
-
-// Whether the folder had this identity each time that it was looked at.
-spec fn every_look_found(identity: Identity) -> Bool {
-  every Folder.stat returned found {
-    found is some(stat) and stat.device == identity.device and stat.inode == identity.inode
   }
-}
-
-// Whether this is the identity that the folder had, or none if it couldn't be looked at.
-spec fn is_identity_seen(seen: Identity?) -> Bool {
-  match seen {
-    some(identity) => Folder.stat returned _ and every_look_found(identity)
-    none => Folder.stat never returned _
-  }
-}
-
-// Whether these are the counters that cpu.stat had, or none if none were read.
-spec fn are_counters_seen(seen: Counters?) -> Bool {
-  match seen {
-    some(counters) => any Folder.read_text(_, name) returned stat {
-      name == "cpu.stat" and states_counters(stat, counters)
-    }
-    none => every Folder.read_text(_, name) returned stat {
-      name != "cpu.stat" or not has_counters(stat)
-    }
-  }
-}
-
-// Whether the folder was missing, or had two different identities.
-spec fn was_seen_to_go() -> Bool {
-  any Folder.stat returned found {
-    any Folder.stat returned other {
-      not (found is some(a) and other is some(b) and a.device == b.device and a.inode == b.inode)
-    }
-  }
-}
-
-// Whether a file was missing, or cpu.stat had only the group's usage.
-spec fn was_seen_without_controller() -> Bool {
-  (any Folder.read_text failed error { error.reason is :missing })
-    or any Folder.read_text(_, name) returned text { name == "cpu.stat" and has_only_usage(text) }
-}
-
-spec fn was_bad_text_read() -> Bool {
-  any Folder.read_text(_, name) returned text {
-    (name == "cpu.stat" and not has_counters(text))
-      or (name == "cpu.max" and not is_v2_limit(text))
-      or (name == "cpu.cfs_quota_us" and not is_quota(text, "-1"))
-      or (name == "cpu.cfs_period_us" and stated_micros(text) is none)
-  }
-}
-
-spec fn was_refused(error: io.Error) -> Bool {
-  Folder.stat failed error or Folder.read_text failed error
 }
