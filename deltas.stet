@@ -58,6 +58,16 @@ fn Counters.is_inconsistent_with(self, earlier: Counters) -> Bool {
   @throttled_periods - earlier.throttled_periods > @periods - earlier.periods
 }
 
+fn Counters.growth_since(self, earlier: Counters) -> Delta {
+  proved require can_grow_to(earlier, self)
+
+  Delta {
+    periods: @periods - earlier.periods,
+    throttled_periods: @throttled_periods - earlier.throttled_periods,
+    throttled_time: @throttled_time - earlier.throttled_time,
+  }
+}
+
 // Whether every counter is at least what it was, from `a` to `b`.
 spec fn kept_counting(a: Counters, b: Counters) -> Bool {
   a.periods <= b.periods
@@ -65,23 +75,28 @@ spec fn kept_counting(a: Counters, b: Counters) -> Bool {
     and a.throttled_time <= b.throttled_time
 }
 
+// Whether there's a delta from `a` to `b`, with no more periods throttled than run.
+spec fn can_grow_to(a: Counters, b: Counters) -> Bool {
+  kept_counting(a, b) and b.throttled_periods - a.throttled_periods <= b.periods - a.periods
+}
+
+// Whether `delta` is exactly how much each counter grew from `a` to `b`.
+spec fn is_growth(delta: Delta, a: Counters, b: Counters) -> Bool {
+  a.periods + delta.periods == b.periods
+    and a.throttled_periods + delta.throttled_periods == b.throttled_periods
+    and a.throttled_time.micros() + delta.throttled_time.micros() == b.throttled_time.micros()
+}
+
 // Whether `change` is the right answer for these snapshots. Only one answer is.
 spec fn is_change_between(earlier: Snapshot, later: Snapshot, change: Change) -> Bool {
   a = earlier.counters
   b = later.counters
   is_same_group = earlier.identity == later.identity
-  went_backward = not kept_counting(a, b)
-  is_possible = b.throttled_periods - a.throttled_periods <= b.periods - a.periods
   match change {
     :baseline(:first) => false
     :baseline(:recreated) => not is_same_group
-    :baseline(:counter_reset) => is_same_group and went_backward
-    :baseline(:inconsistent) => is_same_group and not went_backward and not is_possible
-    :delta(delta) => is_same_group
-      and not went_backward
-      and is_possible
-      and a.periods + delta.periods == b.periods
-      and a.throttled_periods + delta.throttled_periods == b.throttled_periods
-      and a.throttled_time.micros() + delta.throttled_time.micros() == b.throttled_time.micros()
+    :baseline(:counter_reset) => is_same_group and not kept_counting(a, b)
+    :baseline(:inconsistent) => is_same_group and kept_counting(a, b) and not can_grow_to(a, b)
+    :delta(delta) => is_same_group and can_grow_to(a, b) and is_growth(delta, a, b)
   }
 }

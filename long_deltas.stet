@@ -45,29 +45,10 @@ fn History.add(edit self, latest: Counters) -> LongDelta? {
   long_delta
 }
 
-fn Counters.growth_since(self, earlier: Counters) -> Delta {
-  proved require can_grow_to(earlier, self)
-
-  Delta {
-    periods: @periods - earlier.periods,
-    throttled_periods: @throttled_periods - earlier.throttled_periods,
-    throttled_time: @throttled_time - earlier.throttled_time,
-  }
-}
-
-// Whether there's a delta from `a` to `b`, with no more periods throttled than run.
-spec fn can_grow_to(a: Counters, b: Counters) -> Bool {
-  kept_counting(a, b) and b.throttled_periods - a.throttled_periods <= b.periods - a.periods
-}
-
 // Whether this is the right long delta for the last of these snapshots, whose first is a baseline.
 spec fn is_long_delta(found: LongDelta?, snapshots: [Counters], window: Int) -> Bool {
   polls = snapshots.size - 1
   long = found else return polls == 0
-  if long.polls != min(polls, window) { return false }
-  a = snapshots[polls - long.polls]
-  b = snapshots[polls]
-  a.periods + long.delta.periods == b.periods
-    and a.throttled_periods + long.delta.throttled_periods == b.throttled_periods
-    and a.throttled_time.micros() + long.delta.throttled_time.micros() == b.throttled_time.micros()
+  long.polls == min(polls, window)
+    and is_growth(long.delta, snapshots[polls - long.polls], snapshots[polls])
 }

@@ -37,11 +37,6 @@ fn Outcome.section(self) -> Int {
   }
 }
 
-// Returns none for a baseline or a failure.
-pub fn Outcome.delta(self) -> Delta? uses nothing {
-  if self is :report(report) and report.change is :delta(delta) { delta } else { none }
-}
-
 // Compares throttle ratios as fractions, since two that differ can round to the same float.
 fn Delta.is_more_throttled(self, other: Delta) -> Bool {
   claim result == (ratio_lead(self, other) > 0)

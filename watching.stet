@@ -18,6 +18,11 @@ pub data Entry {
 // What the group would get from a Tracker of its own.
 pub type Outcome = report(Report) | failure(ReadError)
 
+// Returns none for a baseline or a failure.
+pub fn Outcome.delta(self) -> Delta? uses nothing {
+  if self is :report(report) and report.change is :delta(delta) { delta } else { none }
+}
+
 // `window` is how many polls each group's long delta goes back.
 pub fn Watcher.new(window: Window = 1) -> Watcher uses nothing {
   claim result.trackers.is_empty() and result.window == window
