@@ -34,10 +34,15 @@ fn Folder.stat(self) -> io.Stat? fails io.Error {
   }
 
   if @name == top_name { return @grant.stat(".") }
+  stat_if_folder(@grant, @name) catch error { fail io.Error { ..error, path: "." } }
+}
 
-  found = @grant.stat(@name) catch error {
+// Returns none unless there's a folder at this path from the top. A link isn't a folder, wherever
+// it leads.
+fn stat_if_folder(top: grants.Readable, path: Str) -> io.Stat? fails io.Error {
+  found = top.stat(path) catch error {
     if error.reason is :not_folder { return none }  // A file has replaced a folder above it.
-    fail io.Error { ..error, path: "." }
+    fail error
   }
 
   if found?.kind == :folder { found } else { none }

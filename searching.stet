@@ -69,12 +69,12 @@ fn names_up_from(name: Str) -> List<Str> {
 
 // Adds this folder and those below it to `found`, unless it isn't there.
 fn search_if_folder(top: grants.Readable, start: Str, edit found: Map<Text, Listing>) {
-  exists = is_folder(top, start) catch error {
+  stat = stat_if_folder(top, start) catch error {
     found[start] = Listing { error }
     return
   }
 
-  var pending: List<Text> = if exists { [start] } else { [] }
+  var pending: List<Text> = if stat is none { [] } else { [start] }
   while pending.pop() is some(name) {
     listing = list_folder(Folder { grant: top, name })
     pending.extend(listing.subfolders)
@@ -99,23 +99,13 @@ fn list_one_by_one(folder: Folder) -> Listing {
   var listing = Listing {}
   for name in names {
     path = folder.path_of(name)
-    is_group = is_folder(folder.grant, path) catch error {
+    stat = stat_if_folder(folder.grant, path) catch error {
       listing.error = listing.error else error
       continue
     }
 
-    if is_group { listing.subfolders.push(path) }
+    if stat is not none { listing.subfolders.push(path) }
   }
 
   listing
-}
-
-// A link isn't a folder, wherever it leads.
-fn is_folder(top: grants.Readable, name: Str) -> Bool fails io.Error {
-  found = top.stat(name) catch error {
-    if error.reason is :not_folder { return false }
-    fail error
-  }
-
-  found?.kind == :folder
 }
