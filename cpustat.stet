@@ -16,4 +16,4 @@ part snapshots, parsing, folders, reads, deltas, long_deltas, tracking
 part searching, watching, ancestors, ranking
 
 // Spec functions and lemmas, which only claims use.
-part formats, read_rules, tree_rules, proofs/fractions
+part formats, read_rules, tracker_rules, tree_rules, proofs/fractions

@@ -40,9 +40,15 @@ pub fn compare(earlier: Snapshot, later: Snapshot) -> Change uses nothing {
   claim is_change_between(earlier, later, result)
 
   if later.identity != earlier.identity { return :baseline(:recreated) }
-  if later.counters.is_behind(earlier.counters) { return :baseline(:counter_reset) }
-  if later.counters.is_inconsistent_with(earlier.counters) { return :baseline(:inconsistent) }
+  if later.counters.break_since(earlier.counters) is some(reason) { return :baseline(reason) }
   :delta(later.counters.growth_since(earlier.counters))
+}
+
+// Returns why there's no delta from the earlier counters to these, or none if there is one.
+fn Counters.break_since(self, earlier: Counters) -> BaselineReason? {
+  if @is_behind(earlier) { return :counter_reset }
+  if @is_inconsistent_with(earlier) { return :inconsistent }
+  none
 }
 
 fn Counters.is_behind(self, earlier: Counters) -> Bool {

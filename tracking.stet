@@ -10,13 +10,16 @@ pub type Tracker {
   // The last counters that any poll has read, even one that then failed.
   latest_counters: Counters = no_counts,
 
-  // What failed polls have seen since `previous`. The next snapshot may not show it, since an inode
-  // can be reused, and new counters can pass the old ones.
-  was_gone: Bool = false,
-  was_reset: Bool = false,
-  was_inconsistent: Bool = false,
+  // Why the next snapshot has to be a baseline, going by every read since `previous`. The snapshot
+  // itself may not show it, since an inode can be reused, and new counters can pass the old ones.
+  owed_baseline: BaselineReason? = none,
 }
+  // These state no rule. They say how the fields fit together, for the proofs.
   claim @history.counters.last() == @previous?.counters
+  claim @owed_baseline != :first
+  claim if @owed_baseline is none and @previous is some(previous) {
+    can_grow_to(previous.counters, @latest_counters)
+  }
 
 pub data Report {
   snapshot: Snapshot,
@@ -49,61 +52,18 @@ pub fn Tracker.poll(edit self, folder: grants.Readable) -> Report fails ReadErro
 }
 
 fn Tracker.poll_folder(edit self, folder: Folder) -> Report fails ReadError {
+  // A poll reads this group once, and nothing else.
   claim never uses files except [observe_group]
   claim before observe_group(handle, _) { identical(handle, folder) }
   claim observe_group.calls.size == 1
-  claim succeeds == (observe_group returned _)
-  claim if fails error { observe_group failed error }
 
-  claim if succeeds {
-    last observe_group returned snapshot
-      and result.snapshot == snapshot
-      and result.change == (old self).change_to(snapshot)
-      and @previous == snapshot
-      and @latest_counters == snapshot.counters
-      and not (@was_gone or @was_reset or @was_inconsistent)
+  // These only carry the rules of `after_snapshot` and `after_failure` over to the poll.
+  claim every observe_group returned snapshot {
+    succeeds and identical((self, result), (old self).after_snapshot(snapshot))
   }
 
-  claim every observe_group(_, seen) failed error { self == (old self).after_failure(error, seen) }
-
-  // An agent never gets a delta that spans two groups, or a break that a poll has seen.
-  claim if succeeds and result.change is :delta(_) {
-    old @previous is some(earlier)
-      and earlier.identity == result.snapshot.identity
-      and not (old @was_gone or old @was_reset or old @was_inconsistent)
-      and can_grow_to(old @latest_counters, result.snapshot.counters)
-  }
-
-  // If a failed poll reads a sign of a reset, no snapshot can then give a delta, whatever it holds
-  // and however many more polls fail first.
-  claim every observe_group(_, seen) failed _ {
-    if seen.counters is some(found) and not can_grow_to(old @latest_counters, found) {
-      @owes_baseline()
-    }
-  }
-
-  claim if (old self).owes_baseline() {
-    if succeeds { result.change is :baseline(_) } else { @owes_baseline() }
-  }
-
-  // The long delta goes back a window, through the snapshots that were reported since a baseline.
-  claim @history.window == old @history.window
-  claim if succeeds {
-    earlier = if result.change is :delta(_) { old @history.since_baseline } else { [] }
-    @history.since_baseline == earlier + [result.snapshot.counters]
-      and is_long_delta(result.long_delta, @history.since_baseline, @history.window)
-  }
-
-  // An agent never gets one beside a baseline, or goes without one while the group keeps counting.
-  claim if succeeds {
-    (result.long_delta is not none) == (result.change is :delta(_))
-  }
-
-  // Nor does it hide any throttling that this poll saw.
-  claim if succeeds and result.change is :delta(own) and result.long_delta is some(long) {
-    own.throttled_periods <= long.delta.throttled_periods
-      and own.throttled_time <= long.delta.throttled_time
-      and (long.polls > 1 or long.delta == own)
+  claim every observe_group(_, seen) failed error {
+    fails error and identical(self, (old self).after_failure(error, seen))
   }
 
   var seen = Sighting {}
@@ -112,92 +72,112 @@ fn Tracker.poll_folder(edit self, folder: Folder) -> Report fails ReadError {
     fail error
   }
 
-  change = @change_to(snapshot)
-
-  // Any baseline may follow a reset, even an inconsistent one, so no long delta reaches past it.
-  if change is :baseline(_) { @history = History { window: @history.window } }
-  long_delta = @history.add(snapshot.counters)
-  @previous = snapshot
-  @latest_counters = snapshot.counters
-  @was_gone = false
-  @was_reset = false
-  @was_inconsistent = false
-  Report { snapshot, change, long_delta }
+  (next, report) = @after_snapshot(snapshot)
+  self = next
+  report
 }
 
-spec fn Tracker.owes_baseline(self) -> Bool {
-  every snapshot: Snapshot { @change_to(snapshot) is :baseline(_) }
-}
+// Returns the tracker that has this snapshot as its last, and the snapshot's report.
+fn Tracker.after_snapshot(take self, snapshot: Snapshot) -> (Tracker, Report) {
+  spec after = result.0
+  spec reported = result.1
 
-// Keeps the baseline, and adds each sign of a break that a failed poll has seen.
-fn Tracker.after_failure(take self, error: ReadError, seen: Sighting) -> Tracker {
-  claim result.previous == @previous and identical(result.history, @history)
-  claim result.latest_counters == (seen.counters else @latest_counters)
-  claim result.was_gone
-    == (@was_gone
-      or error is :gone
-      or (@previous is some(earlier)
-        and seen.identity is some(found)
-        and found != earlier.identity))
+  // The report has the snapshot and the right change, and the next poll starts afresh from it.
+  claim reported.snapshot == snapshot and is_next_change(self, snapshot, reported.change)
+  claim after.previous == snapshot
+    and after.latest_counters == snapshot.counters
+    and after.owed_baseline is none
 
-  claim result.was_reset
-    == (@was_reset
-      or error is :no_controller
-      or (seen.counters is some(found) and not kept_counting(@latest_counters, found)))
+  // The long delta goes back a window, through the snapshots that were reported since a baseline.
+  claim after.history.window == @history.window
+  claim after.history.since_baseline
+    == (if reported.change is :delta(_) { @history.since_baseline } else { [] })
+      + [snapshot.counters]
 
-  claim result.was_inconsistent
-    == (@was_inconsistent
-      or (seen.counters is some(found)
-        and kept_counting(@latest_counters, found)
-        and not can_grow_to(@latest_counters, found)))
+  claim is_long_delta(reported.long_delta, after.history.since_baseline, @history.window)
+
+  // An agent never gets a delta that spans two groups, or a break that any poll has seen.
+  claim if reported.change is :delta(_) {
+    @previous?.identity == snapshot.identity
+      and @owed_baseline is none
+      and can_grow_to(@latest_counters, snapshot.counters)
+  }
+
+  // It never gets a long delta beside a baseline, or goes without one beside a delta.
+  claim (reported.long_delta is not none) == (reported.change is :delta(_))
+
+  // Nor does a long delta hide any throttling that this poll saw.
+  claim if reported.change is :delta(own) and reported.long_delta is some(long) {
+    own.throttled_periods <= long.delta.throttled_periods
+      and own.throttled_time <= long.delta.throttled_time
+      and (long.polls > 1 or long.delta == own)
+  }
 
   var next = self
+  next.look_for_breaks(Sighting { identity: snapshot.identity, counters: snapshot.counters })
+  change: Change = match (next.previous, next.owed_baseline) {
+    (none, _) => :baseline(:first)
+    (some(_), some(reason)) => :baseline(reason)
+    (some(previous), none) => :delta(snapshot.counters.growth_since(previous.counters))
+  }
+
+  // Any baseline may follow a reset, even an inconsistent one, so no long delta reaches past it.
+  if change is :baseline(_) { next.history = History { window: next.history.window } }
+  long_delta = next.history.add(snapshot.counters)
+  next.previous = snapshot
+  next.owed_baseline = none
+  (next, Report { snapshot, change, long_delta })
+}
+
+// Returns the tracker that remembers any break that a failed read has seen.
+fn Tracker.after_failure(take self, error: ReadError, seen: Sighting) -> Tracker {
+  // The last snapshot and the window are kept, so the next delta can cover the gap.
+  claim result.previous == @previous and identical(result.history, @history)
+  claim result.latest_counters == (seen.counters else @latest_counters)
+  claim result.owed_baseline == reason_owed(self, seen, error)
+
+  // A sign of a reset is never forgotten, however many polls fail before the next snapshot.
+  claim if seen.counters is some(found) and not can_grow_to(@latest_counters, found) {
+    result.owed_baseline is not none
+  }
+
+  claim if @owed_baseline is not none { result.owed_baseline is not none }
+
+  var next = self
+  next.look_for_breaks(seen)
   match error {
-    :gone => next.was_gone = true
-    :no_controller => next.was_reset = true
+    :gone => next.owe_baseline(:recreated)
+    :no_controller => next.owe_baseline(:counter_reset)
     :malformed(_) | :unreadable(_) => {}
-  }
-
-  if next.previous is some(previous) and seen.identity is some(identity) {
-    if identity != previous.identity { next.was_gone = true }
-  }
-
-  if seen.counters is some(counters) {
-    if counters.is_behind(next.latest_counters) {
-      next.was_reset = true
-    } else if counters.is_inconsistent_with(next.latest_counters) {
-      next.was_inconsistent = true
-    }
-
-    next.latest_counters = counters
   }
 
   next
 }
 
-fn Tracker.change_to(self, snapshot: Snapshot) -> Change {
-  claim match @previous {
-    none => result == :baseline(:first)
-    some(earlier) => if @was_gone or snapshot.identity != earlier.identity {
-      result == :baseline(:recreated)
-    } else if @was_reset or not kept_counting(@latest_counters, snapshot.counters) {
-      result == :baseline(:counter_reset)
-    } else if @was_inconsistent or not can_grow_to(@latest_counters, snapshot.counters) {
-      result == :baseline(:inconsistent)
-    } else {
-      is_change_between(earlier, snapshot, result)
-    }
+// Checks what a read found against what was found before, whether or not the read then failed.
+fn Tracker.look_for_breaks(edit self, seen: Sighting) {
+  if @previous is some(previous) and seen.identity is some(identity) {
+    if identity != previous.identity { @owe_baseline(:recreated) }
   }
 
-  previous = @previous else return :baseline(:first)
-  if @was_gone or snapshot.identity != previous.identity { return :baseline(:recreated) }
-  if @was_reset or snapshot.counters.is_behind(@latest_counters) {
-    return :baseline(:counter_reset)
+  if seen.counters is some(counters) {
+    if counters.break_since(@latest_counters) is some(reason) { @owe_baseline(reason) }
+    @latest_counters = counters
   }
+}
 
-  if @was_inconsistent or snapshot.counters.is_inconsistent_with(@latest_counters) {
-    return :baseline(:inconsistent)
+fn Tracker.owe_baseline(edit self, reason: BaselineReason) {
+  proved require reason != :first
+
+  if @owed_baseline is not some(owed) or priority(reason) > priority(owed) {
+    @owed_baseline = reason
   }
+}
 
-  compare(previous, snapshot)
+// When a baseline has several reasons, the one with the highest priority is reported.
+table priority(reason: BaselineReason) -> Int {
+  :first         => 3
+  :recreated     => 2
+  :counter_reset => 1
+  :inconsistent  => 0
 }
