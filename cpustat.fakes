@@ -6,6 +6,8 @@
 //       …
 //       group.run(periods: 10, throttled_periods: 9, throttled_time: 450ms)
 //     }
+//
+// FakeGroup plays the kernel, and the plain functions at the end work around the fake disk.
 
 import system { Disk, FakeDisk, Fs }
 
@@ -20,12 +22,8 @@ pub type FakeGroup {
   limit: Limit,
   has_controller: Bool,
   counters: Counters = no_counts,
-  logged_to: Size = 0,  // Where this group's own entry in the creation log ends.
+  creation: Creation = 0,  // It tells this group from a later one at its path.
 }
-
-// A file that has the path of each group that's been created on its disk, in order. It's outside
-// every group, so it outlasts them, and no poll sees it.
-const creation_log = "/.fake_groups"
 
 // Creates the folder of a group that hasn't run yet, in place of any other. Create a parent before
 // its children. A group without the cpu controller never shows a limit or counters.
@@ -38,21 +36,6 @@ pub fn FakeGroup.create(
   var group = FakeGroup { path: disk_spelling(path), version, limit, has_controller }
   group.recreate()
   group
-}
-
-// The fake disk lists each folder under one spelling, which is relative if it's below /here.
-fn disk_spelling(path: Str) -> Text {
-  var names: List<Str> = if path.starts_with("/") { [] } else { ["here"] }
-  for name in path.split('/') {
-    match name {
-      "" | "." => {}
-      ".." => _ = names.pop()
-      else => names.push(name)
-    }
-  }
-
-  absolute = "/{names.join("/")}"
-  absolute.trim_prefix("/here/")
 }
 
 // Adds to the group's counters.
@@ -82,66 +65,49 @@ pub fn FakeGroup.reset_counters(edit self) fails ReadError {
   @write_files()
 }
 
-// Removes the folder and all that's in it, unless another group has the path now. Only a group's
-// own `recreate` brings it back.
+// Removes the folder and all that's in it, unless another group has the path now. A plain folder
+// isn't another group, so deleting a group again removes one that's at its path, with any group
+// below that. Only a group's own `recreate` brings it back.
+//
 // A package can't reach the fake disk's links, so a test that has made any here removes them first.
 pub fn FakeGroup.delete(edit self) {
-  if @is_path_taken() and @has_successor() { return }
-  @remove_folder()
+  if @occupant() != :successor { remove_tree(@path) }
 }
-
-fn FakeGroup.remove_folder(self) {
-  inside = "{@path}/"
-  Fs.files.retain((name, _) => not name.starts_with(inside))
-
-  // The fake disk makes a batch of removals in an order of its own, and silently keeps a folder
-  // that isn't empty yet. So the files go first, and then the folders, a level at a time from the
-  // deepest.
-  folders = Fs.folders.keys().filter(name => name == @path or name.starts_with(inside))
-  if folders.is_empty() { return }
-  apply_removals()
-  for level in folders.sorted_by(name => -name.count("/")).chunks_by(name => name.count("/")) {
-    for name in level { _ = Fs.folders.swap_remove(name) }
-    apply_removals()
-  }
-}
-
-// The fake disk only acts on changes to its `files` and `folders` when it's next used. Mounting no
-// path is a use that does nothing else, and that a test's faults and lists of calls don't see.
-fn apply_removals() { Fs.mount("") }
 
 // Replaces whichever group has the path with a new one that has this limit, and hasn't run yet.
 pub fn FakeGroup.recreate(edit self) {
-  @remove_folder()
-  Fs.files.get_or_insert(creation_log, []).extend(@log_entry())
-  @logged_to = Fs.files[creation_log].size
-  @write("cgroup.procs", "")
-  @counters = no_counts
-  @write_files()
-
-  // These are the folders that the fake disk has no name for, and so could never replace.
-  if not Fs.folders.has(@path) { panic("a fake group can't be / or the working folder") }
-
-  // The fake disk reuses inodes, which the kernel doesn't for groups. A mount has a new device
-  // number, so it gives the folder a new identity.
-  Fs.mount(@path)
+  remove_tree(@path)
+  @occupy_path()
+  renew_identity(@path)
 }
+
+// Which group has a fake group's path now.
+type Occupant =
+  | itself
+  | successor  // Another group has been created there since.
+  | nobody     // There's no folder, or just a plain one.
+
+// Every real group has this file, and a plain folder doesn't.
+const procs_file = "cgroup.procs"
 
 // Only the disk knows this, since a group also goes when its parent does, or when another is
 // created in its place.
+fn FakeGroup.occupant(self) -> Occupant {
+  if not Fs.files.has("{@path}/{procs_file}") { return :nobody }
+  if was_created_since(@path, @creation) { :successor } else { :itself }
+}
+
+// Starts the group at its path, which has to be empty.
+fn FakeGroup.occupy_path(edit self) {
+  @creation = record_creation(@path)
+  @counters = no_counts
+  @write(procs_file, "")
+  @write_files()
+}
+
 fn FakeGroup.check_exists(self) {
-  if not @is_path_taken() or @has_successor() { fail ReadError.gone }
+  if @occupant() != :itself { fail ReadError.gone }
 }
-
-// Every real group has this file, and a plain folder doesn't.
-fn FakeGroup.is_path_taken(self) -> Bool { Fs.files.has("{@path}/cgroup.procs") }
-
-fn FakeGroup.has_successor(self) -> Bool {
-  Fs.files[creation_log][@logged_to..].contains(@log_entry())
-}
-
-// No path has a zero byte, so one's entry is never part of another's.
-fn FakeGroup.log_entry(self) -> Text { "\0{@path}\0" }
 
 // The names and formats are written out here, so that the package's tests check its parser against
 // them.
@@ -176,3 +142,74 @@ fn FakeGroup.quota_text(self, unlimited_word: Str) -> Text {
 }
 
 fn FakeGroup.write(self, name: Str, text: Str) { Fs.write_file("{@path}/{name}", text) }
+
+// Workarounds for the fake disk
+//
+// The rest of this file makes up for the ways in which it differs from the kernel's file system.
+
+// The fake disk lists each folder under one spelling, which is relative if it's below /here.
+fn disk_spelling(path: Str) -> Text {
+  var names: List<Str> = if path.starts_with("/") { [] } else { ["here"] }
+  for name in path.split('/') {
+    match name {
+      "" | "." => {}
+      ".." => _ = names.pop()
+      else => names.push(name)
+    }
+  }
+
+  absolute = "/{names.join("/")}"
+  absolute.trim_prefix("/here/")
+}
+
+// Removes the folder, if there is one, and all that's in it apart from links.
+fn remove_tree(path: Str) {
+  inside = "{path}/"
+  Fs.files.retain((name, _) => not name.starts_with(inside))
+
+  // The fake disk makes a batch of removals in an order of its own, and silently keeps a folder
+  // that isn't empty yet. So the files go first, and then the folders, a level at a time from the
+  // deepest.
+  folders = Fs.folders.keys().filter(name => name == path or name.starts_with(inside))
+  if folders.is_empty() { return }
+  apply_removals()
+  for level in folders.sorted_by(name => -name.count("/")).chunks_by(name => name.count("/")) {
+    for name in level { _ = Fs.folders.swap_remove(name) }
+    apply_removals()
+  }
+}
+
+// The fake disk only acts on changes to its `files` and `folders` when it's next used. Mounting no
+// path is a use that does nothing else, and that a test's faults and lists of calls don't see.
+//
+// None of that is documented, and it was found by experiment. If it changes, "fake groups give the
+// polls that real ones would, whatever is done in whatever order" in tests/fake_model.tests fails.
+fn apply_removals() { Fs.mount("") }
+
+// The fake disk reuses inodes, which the kernel doesn't for groups. A mount has a new device
+// number, so it gives the folder a new identity.
+fn renew_identity(path: Str) {
+  // These are the folders that the fake disk has no name for, and so could never replace.
+  if not Fs.folders.has(path) { panic("a fake group can't be / or the working folder") }
+  Fs.mount(path)
+}
+
+// Asking the disk for a folder's identity would be a call that a test sees, or makes fail. So this
+// file has the path of each group that's been created, in order. It's outside every group, so it
+// outlasts them, and no poll sees it.
+const creation_log = "/.fake_groups"
+
+// Where one creation's entry in the log ends.
+type Creation = Size
+
+fn record_creation(path: Str) -> Creation {
+  Fs.files.get_or_insert(creation_log, []).extend(log_entry(path))
+  Fs.files[creation_log].size
+}
+
+fn was_created_since(path: Str, creation: Creation) -> Bool {
+  Fs.files[creation_log][creation..].contains(log_entry(path))
+}
+
+// No path has a zero byte, so one's entry is never part of another's.
+fn log_entry(path: Str) -> Text { "\0{path}\0" }
