@@ -24,6 +24,41 @@ Options is cli.Cli { folders as "FOLDER" }
 
 const alert_ratio = 0.25
 
+// A delta that's printed, and the polls that it covers if it's a long one.
+type Growth { delta: cpustat.Delta, polls: Window? = none }
+
+// With a window, only a long delta that fills it can raise one. Without, only a poll's own can.
+fn Growth.raises_alert(self, window: Window?) -> Bool {
+  @polls == window and @delta.throttle_ratio() >= alert_ratio
+}
+
+// Returns the report's delta, if it has one, and then its long delta if a window was asked for.
+fn growths_in(report: cpustat.Report, window: Window?) -> List<Growth> {
+  :delta(delta) = report.change else return []
+  var growths: List<Growth> = [Growth { delta }]
+  if window is not none and report.long_delta is some(long) {
+    growths.push(Growth { delta: long.delta, polls: long.polls })
+  }
+
+  growths
+}
+
+// What's remembered about one of the folders from poll to poll.
+type Monitor = group(Tracker) | tree(Watcher)
+
+fn Monitor.new(options: Options) -> Monitor {
+  window = options.window else 1
+  if options.tree { :tree(Watcher.new(window)) } else { :group(Tracker.new(window)) }
+}
+
+// Returns the lines for one poll of the folder.
+fn Monitor.poll(edit self, folder: cli.File, options: Options) -> List<Text> {
+  match edit self {
+    :group(tracker) => ["{folder}: {status(edit tracker, folder.path(), options.window)}"]
+    :tree(watcher) => tree_status(edit watcher, folder.path(), options.entries, options.window)
+  }
+}
+
 fn status(edit tracker: Tracker, folder: Path, window: Window? = none) -> Text {
   report = tracker.poll(grants.readable(folder)) catch error { return "{error}" }
   describe_report(report, window)
@@ -45,19 +80,10 @@ fn tree_status(
 
 // An alert above the group doesn't count, since that group has its own line.
 fn needs_attention(entry: cpustat.Entry, window: Window?) -> Bool {
-  entry.listing_error is not none
-    or (entry.outcome is :report(report) and raises_alert(report, window))
+  if entry.listing_error is not none { return true }
+  :report(report) = entry.outcome else return false
+  growths_in(report, window).any(growth => growth.raises_alert(window))
 }
-
-// With a window, only a long delta that fills it can raise one.
-fn raises_alert(report: cpustat.Report, window: Window?) -> Bool {
-  match window {
-    none => report.change is :delta(delta) and is_starved(delta)
-    some(full) => report.long_delta is some(long) and long.polls == full and is_starved(long.delta)
-  }
-}
-
-fn is_starved(delta: cpustat.Delta) -> Bool { delta.throttle_ratio() >= alert_ratio }
 
 fn describe_entry(entry: cpustat.Entry, window: Window?) -> Text {
   var parts = List<Text>()
@@ -73,8 +99,7 @@ fn describe_entry(entry: cpustat.Entry, window: Window?) -> Text {
   })
 
   if entry.most_throttled_above is some(above) {
-    has_alert = window is none and is_starved(above.delta)
-    parts.push("under {above.name}, {describe(above.delta, has_alert)}")
+    parts.push("under {above.name}, {describe(Growth { delta: above.delta }, window)}")
   }
 
   if entry.listing_error is some(error) { parts.push("groups may be missing: {error}") }
@@ -85,42 +110,28 @@ fn describe_entry(entry: cpustat.Entry, window: Window?) -> Text {
 
 fn describe_report(report: cpustat.Report, window: Window?) -> Text {
   quota = report.snapshot.limit.processors().map(share => "{share.to_fixed(2)} processors")
-  has_alert = raises_alert(report, window)
   change = match report.change {
     :baseline(reason) => "new baseline ({reason.name})"
-    :delta(delta) => describe(delta, has_alert: has_alert and window is none)
+    :delta(_) => growths_in(report, window).map(growth => describe(growth, window)).join("; ")
   }
 
-  var text = "{quota else "unlimited"}, {change}"
-  if window is not none and report.long_delta is some(long) {
-    polls = long.polls.with_noun("poll", "polls")
-    text.add("; over {polls}, {describe(long.delta, has_alert)}")
-  }
-
-  text
+  "{quota else "unlimited"}, {change}"
 }
 
-fn describe(delta: cpustat.Delta, has_alert: Bool) -> Text {
-  alert = if has_alert { " ALERT" } else { "" }
-  periods = "{delta.throttled_periods} of {delta.periods} periods"
-  "throttled in {periods}, for {delta.throttled_time}{alert}"
+fn describe(growth: Growth, window: Window?) -> Text {
+  span = growth.polls.map(polls => "over {polls.with_noun("poll", "polls")}, ")
+  periods = "{growth.delta.throttled_periods} of {growth.delta.periods} periods"
+  alert = if growth.raises_alert(window) { " ALERT" } else { "" }
+  "{span else ""}throttled in {periods}, for {growth.delta.throttled_time}{alert}"
 }
 
 fn main() -> u8 {
   options = cli.read<Options>("demo") catch error { return cli.report(error) }
-  window = options.window
-  var trackers = options.folders.map(_ => Tracker.new(window else 1))
-  var watchers = options.folders.map(_ => Watcher.new(window else 1))
+  var monitors = options.folders.map(_ => Monitor.new(options))
   for poll in 0..options.polls {
     if poll > 0 and tasks.sleep(options.interval) is not :woke { break }
     for index, folder in options.folders {
-      if options.tree {
-        for line in tree_status(edit watchers[index], folder.path(), options.entries, window) {
-          Console.print(line)
-        }
-      } else {
-        Console.print("{folder}: {status(edit trackers[index], folder.path(), window)}")
-      }
+      for line in monitors[index].poll(folder, options) { Console.print(line) }
     }
   }
 
