@@ -1,22 +1,16 @@
 // Uses the package and its fake groups as an agent's tests would.
 
 import cpustat { Change, Delta, FakeGroup, Limit, Tracker, Version }
-import grants
 import system { Fs }
+import ./helpers/one_group { build_path, grant_of, poll_build, unlimited }
 
 with cpustat
-
-const unlimited = Limit { quota: :unlimited, period: 100ms }
 
 // The kernel counts time throttled in 64 bits of nanoseconds.
 type KernelTime = Duration where 0s <= it and it.micros() <= 18_446_744_073_709_551
 
-fn poll_build(edit tracker: Tracker) -> cpustat.Report {
-  tracker.poll(grants.readable("/sys/fs/cgroup/build"))
-}
-
 test "a fake group's throttling shows in the next report" {
-  var group = FakeGroup.create("/sys/fs/cgroup/build", version: each(Version.all))
+  var group = FakeGroup.create(build_path, version: each(Version.all))
   var tracker = Tracker.new()
   expect poll_build(edit tracker).change == :baseline(:first)
 
@@ -29,7 +23,7 @@ test "a fake group's throttling shows in the next report" {
 }
 
 test "an unlimited group is reported as unlimited, with a ratio of 0" {
-  _ = FakeGroup.create("/sys/fs/cgroup/build", unlimited, each(Version.all))
+  _ = FakeGroup.create(build_path, unlimited, each(Version.all))
   var tracker = Tracker.new()
   _ = poll_build(edit tracker)
   report = poll_build(edit tracker)
@@ -44,15 +38,15 @@ test "a snapshot has whatever limit and counters the group has" (
   throttled_periods: cpustat.Count,
   throttled_time: KernelTime,
 ) {
-  var group = FakeGroup.create("/sys/fs/cgroup/build", limit, version)
+  var group = FakeGroup.create(build_path, limit, version)
   group.run(periods, throttled_periods, throttled_time)
-  snapshot = cpustat.read_snapshot(grants.readable("/sys/fs/cgroup/build"))
+  snapshot = cpustat.read_snapshot(grant_of(build_path))
   expect snapshot.limit == limit
   expect snapshot.counters == cpustat.Counters { periods, throttled_periods, throttled_time }
 }
 
 test "a recreated group is noticed even if its counters have passed the old ones" {
-  var group = FakeGroup.create("/sys/fs/cgroup/build"), tracker = Tracker.new()
+  var group = FakeGroup.create(build_path), tracker = Tracker.new()
   group.run(periods: 10)
   _ = poll_build(edit tracker)
   group.recreate()
@@ -61,7 +55,7 @@ test "a recreated group is noticed even if its counters have passed the old ones
 }
 
 test "a group isn't disturbed by its neighbors or its children" {
-  _ = FakeGroup.create("/sys/fs/cgroup/build")
+  _ = FakeGroup.create(build_path)
   var tracker = Tracker.new()
   _ = poll_build(edit tracker)
   var other = FakeGroup.create(each("/sys/fs/cgroup/bui", "/sys/fs/cgroup/build/step"))
@@ -112,7 +106,7 @@ test "a fake group is the one that an agent finds at the same path" (
   // As on a real disk, a path can only climb out of a folder that exists.
   Fs.write_file("{path}/../unrelated", "")
   var group = FakeGroup.create(path), tracker = Tracker.new()
-  folder = grants.readable(system.any_path(path))
+  folder = grant_of(path)
   expect tracker.poll(folder).change == :baseline(:first)
   group.run(periods: 5)
   expect tracker.poll(folder).change is :delta(Delta { periods: 5, .. })
@@ -125,15 +119,14 @@ test "a fake group is the one that an agent finds at the same path" (
 
 test "a fake group that went with its parent stays gone, even if it's told to run" {
   var parent = FakeGroup.create("/sys/fs/cgroup"), tracker = Tracker.new()
-  var child = FakeGroup.create("/sys/fs/cgroup/build")
+  var child = FakeGroup.create(build_path)
   if each(true, false) { parent.delete() } else { parent.recreate() }
   expect child.run(periods: 5) fails :gone
   expect poll_build(edit tracker) fails :gone
 }
 
 test "a fake group can be made without a controller" {
-  path = "/sys/fs/cgroup/build"
-  var group = FakeGroup.create(path, version: each(Version.all), has_controller: false)
+  var group = FakeGroup.create(build_path, version: each(Version.all), has_controller: false)
   var tracker = Tracker.new()
   expect poll_build(edit tracker) fails :no_controller
   group.recreate()
@@ -179,7 +172,7 @@ test "a fake group is gone from when it or a group above it goes, until it's rec
     }
 
     for at, path in paths {
-      folder = grants.readable(system.any_path(path))
+      folder = grant_of(path)
       if model[at] is some(periods) {
         expect cpustat.read_snapshot(folder).counters.periods == periods
       } else if at >= folder_count {
@@ -202,7 +195,7 @@ type Step =
 
 // The model adds up what has happened since the last report, where the package subtracts totals.
 test "the reports agree with what happened to the group" (version: Version, steps: List<Step>) {
-  var group = FakeGroup.create("/sys/fs/cgroup/build", unlimited, version), tracker = Tracker.new()
+  var group = FakeGroup.create(build_path, unlimited, version), tracker = Tracker.new()
   var limit = unlimited, exists = true, has_run = false
   var baseline: cpustat.BaselineReason? = :first, growth = (0, 0, 0s)
   for step in steps + [:poll] {
@@ -256,15 +249,13 @@ test "the reports agree with what happened to the group" (version: Version, step
   }
 }
 
-fn periods_shown() -> Int {
-  cpustat.read_snapshot(grants.readable("/sys/fs/cgroup/build")).counters.periods
-}
+fn periods_shown() -> Int { cpustat.read_snapshot(grant_of(build_path)).counters.periods }
 
 test "a fake group leaves its successor alone, until it's recreated in its place" {
-  var first = FakeGroup.create("/sys/fs/cgroup/build")
+  var first = FakeGroup.create(build_path)
   first.run(periods: 100)
   if each(true, false) { first.delete() }
-  var second = FakeGroup.create("/sys/fs/cgroup/build")
+  var second = FakeGroup.create(build_path)
   second.run(periods: 2)
   expect first.run(periods: 1) fails :gone
   expect first.set_limit(unlimited) fails :gone

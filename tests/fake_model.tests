@@ -1,9 +1,8 @@
 // Checks the polls of fake groups against a model of the kernel's, which never looks at the disk.
 
 import cpustat { Entry, FakeGroup, Version, Watcher }
-import grants
-import system
-import ./trees { limit_of, summary }
+import ./helpers/one_group { grant_of, limit_of }
+import ./helpers/trees { summary }
 
 with cpustat
 
@@ -156,7 +155,7 @@ test "fake groups give the polls that real ones would, whatever is done in whate
       :create(place, slot) => handles[(place, slot)] = create(edit kernel, top, place, version)
       :act(place, slot, action) => act(edit handles[(place, slot)], edit kernel, place, action)
       :poll => {
-        entries = watcher.poll(grants.readable(system.any_path(top.path)))
+        entries = watcher.poll(grant_of(top.path))
         expect entries.sorted_by(entry => entry.name[..]).map(describe) == kernel.poll(edit known)
       }
     }

@@ -6,9 +6,8 @@ import grants
 import io
 import system { Disk, FakeDisk, Fs }
 import unix { FileControl, FileInfo }
-import ./trees {
-  above, create_all, entry_for, limit_of, poll, quota_of, summaries, summary, unlimited,
-}
+import ./helpers/one_group { limit_of, unlimited }
+import ./helpers/trees { above, create_all, entry_for, poll, quota_of, summaries, summary }
 
 with Fs, Disk, FileInfo, FileControl = FakeDisk.new()
 

@@ -3,7 +3,8 @@
 import cpustat { FakeGroup, Watcher }
 import grants
 import system { Fs }
-import ./trees { above, create_all, entry_for, limit_of, poll, quota_of, summary, unlimited }
+import ./helpers/one_group { limit_of, unlimited }
+import ./helpers/trees { above, create_all, entry_for, poll, quota_of, summary }
 
 with cpustat
 

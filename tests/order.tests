@@ -2,7 +2,7 @@
 
 import cpustat { FakeGroup, Watcher }
 import system
-import ./trees { create_all, poll, summaries }
+import ./helpers/trees { create_all, poll, summaries }
 
 with cpustat
 

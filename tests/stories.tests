@@ -5,7 +5,8 @@ import file_details
 import io
 import system { Disk, FakeDisk, Fs }
 import unix { FileControl, FileInfo }
-import ./trees { above, entry_for, limit_of, poll, quota_of, summaries, summary, unlimited }
+import ./helpers/one_group { limit_of, unlimited }
+import ./helpers/trees { above, entry_for, poll, quota_of, summaries, summary }
 
 with Fs, Disk, FileInfo, FileControl = FakeDisk.new()
 

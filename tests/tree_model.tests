@@ -8,7 +8,8 @@ import grants
 import io
 import system { Disk, FakeDisk, Fs }
 import unix { FileControl, FileInfo }
-import ./trees { limit_of, poll, unlimited }
+import ./helpers/one_group { limit_of, long_growth, unlimited }
+import ./helpers/trees { entry_for, long_growth_of, poll }
 
 with Fs, Disk, FileInfo, FileControl = FakeDisk.new()
 
@@ -181,7 +182,7 @@ test "a long delta adds up the deltas since a baseline, and the window changes n
       :report(report) = entry.outcome else continue
       edit deltas = since_baseline.get_or_insert(entry.name, [])
       if report.change is :delta(delta) { deltas.push(delta) } else { deltas.clear() }
-      expect trees.long_growth(report) == expected_long_growth(deltas, window)
+      expect long_growth(report) == expected_long_growth(deltas, window)
     }
   }
 }
@@ -200,11 +201,11 @@ test "whatever fails, no group is lost or called gone, and no quota is overstate
   later = poll(edit watcher)
   expect faulty.size == sound.size
   for before in sound {
-    entry = trees.entry_for(faulty, before.name)
+    entry = entry_for(faulty, before.name)
     expect entry.effective_quota == before.effective_quota or entry.effective_quota == :unknown
 
     // The periods that it ran are reported once, by the first poll that could read it.
-    next = trees.entry_for(later, before.name).outcome.delta()?.periods
+    next = entry_for(later, before.name).outcome.delta()?.periods
     if entry.outcome is :failure(error) {
       expect error is :unreadable(_) and next == 4
     } else {
@@ -212,6 +213,6 @@ test "whatever fails, no group is lost or called gone, and no quota is overstate
     }
 
     polls = if entry.outcome is :failure(_) { 1 } else { 2 }
-    expect trees.long_growth_of(later, before.name) == "4, 1, 0s over {polls}"
+    expect long_growth_of(later, before.name) == "4, 1, 0s over {polls}"
   }
 }

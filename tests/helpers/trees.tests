@@ -1,13 +1,8 @@
-// Helps the tests that watch a tree of fake groups, whose top is /tree.
+// Helps the tests that watch a tree of fake groups, whose top is /tree unless they choose another.
 
-import cpustat { Entry, FakeGroup, Limit, Watcher }
+import cpustat { Entry, FakeGroup, Version, Watcher }
 import grants
-
-pub const unlimited = Limit { quota: :unlimited, period: 100ms }
-
-pub fn limit_of(quota: cpustat.PositiveTime, period: cpustat.PositiveTime = 100ms) -> Limit {
-  Limit { quota: :limited(quota), period }
-}
+import ./one_group { long_growth }
 
 pub fn poll(edit watcher: Watcher) -> List<Entry> { watcher.poll(grants.readable("/tree")) }
 
@@ -49,25 +44,21 @@ pub fn above(entries: [Entry], name: Str) -> Text {
   "{found.name}: {delta.throttled_periods}/{delta.periods}, {delta.throttled_time}"
 }
 
-// Returns a line such as "40, 15, 3s", for the periods, throttled periods and time throttled.
-pub fn growth(delta: cpustat.Delta) -> Text {
-  "{delta.periods}, {delta.throttled_periods}, {delta.throttled_time}"
-}
-
-// Returns "none", or a line such as "40, 15, 3s over 3".
-pub fn long_growth(report: cpustat.Report) -> Text {
-  long = report.long_delta else return "none"
-  "{growth(long.delta)} over {long.polls}"
-}
-
 pub fn long_growth_of(entries: [Entry], name: Str) -> Text {
   :report(report) = entry_for(entries, name).outcome else panic("the group has no report")
   long_growth(report)
 }
 
-// Creates groups below the top, each with half a processor.
-pub fn create_all(names: [Str]) -> Map<Text, FakeGroup> {
+// Creates groups below the top, in order, each with half a processor.
+pub fn create_all(
+  names: [Str],
+  top: Str = "/tree",
+  version: Version = :v2,
+) -> Map<Text, FakeGroup> {
   var groups = Map<Text, FakeGroup>()
-  for name in names { groups[name] = FakeGroup.create("/tree/{name}") }
+  for name in names {
+    groups[name] = FakeGroup.create("{top}/{name}", version: version)
+  }
+
   groups
 }
