@@ -4,12 +4,7 @@ import cpustat { Tracker }
 import file_details
 import grants
 import io
-
-data CheckFailed { rule: Text }
-
-fn check(holds: Bool, rule: Str) {
-  if not holds { fail CheckFailed { rule } }
-}
+import ./helpers/checks { check }
 
 fn write_group(folder: Path, periods: Int) {
   io.make_folders(folder)

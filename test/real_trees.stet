@@ -4,12 +4,7 @@ import cpustat { Entry, Watcher }
 import file_details
 import grants
 import io
-
-data CheckFailed { rule: Text }
-
-fn check(holds: Bool, rule: Str) {
-  if not holds { fail CheckFailed { rule } }
-}
+import ./helpers/checks { check }
 
 fn write_stat(folder: Path, periods: Int, throttled: Int) {
   text = "nr_periods {periods}\nnr_throttled {throttled}\nthrottled_usec 0\n"
