@@ -1,9 +1,8 @@
 import cpustat { FakeGroup }
-import file_details
-import io
 import system { Disk, FakeDisk, Fs }
 import unix { FileControl, FileInfo }
 import server/scenarios { run_command, start_command, wait, write_file }
+import ../tests/helpers/events { Event, Small, happen }
 
 fn build_status(edit tracker: Tracker) -> Text { status(edit tracker, "/sys/fs/cgroup/build") }
 
@@ -211,27 +210,6 @@ table Job | path: Str {
   ci      | "/jobs/ci"
   build   | "/jobs/ci/build"
   db      | "/jobs/db"
-}
-
-type Small = Int where 0 <= it <= 3
-
-type Event =
-  | run(Small, Small)  // free periods and throttled periods
-  | recreate
-  | remove_limit
-  | set_listable(Bool)
-
-// Nothing happens to a group that went with its parent, until it's recreated.
-fn happen(edit group: FakeGroup, event: Event) {
-  folder = system.any_path(group.path)
-  if event != :recreate and not io.exists("{folder}/cgroup.procs") { return }
-  match event {
-    :run(free, throttled) => group.run(free + throttled, throttled)
-    :recreate => group.recreate()
-    :remove_limit => io.remove("{folder}/cpu.max", durable: false)
-    :set_listable(is_listable) =>
-      file_details.chmod(folder, if is_listable { 0o755 } else { 0o311 })
-  }
 }
 
 // This goes by what the line says. A group's own report is between its name and its quota.

@@ -3,11 +3,11 @@
 import cpustat {
   EffectiveQuota, Entry, FakeGroup, GroupDelta, GroupQuota, Outcome, Tracker, Watcher,
 }
-import file_details
 import grants
 import io
 import system { Disk, FakeDisk, Fs }
 import unix { FileControl, FileInfo }
+import ./helpers/events { Event, happen }
 import ./helpers/one_group { limit_of, long_growth, unlimited }
 import ./helpers/trees { entry_for, long_growth_of, poll }
 
@@ -26,36 +26,6 @@ table Place | label: Str | above: [Str] {
 
 fn Place.path(self) -> Path {
   system.any_path(if self == :top { "/tree" } else { "/tree/{@label}" })
-}
-
-type Small = Int where 0 <= it <= 2
-
-type Action =
-  | run(Small, Small, Small)  // free periods, throttled periods, and seconds throttled
-  | set_limit(Small, Small)   // the quota, where 0 is unlimited, and the period
-  | reset
-  | delete
-  | recreate
-  | spoil_limit
-  | remove_limit
-  | set_listable(Bool)
-
-fn act(edit group: FakeGroup, place: Place, action: Action) {
-  if action != :recreate and not Fs.files.has("{group.path}/cgroup.procs") { return }
-  match action {
-    :run(free, throttled, seconds) => group.run(free + throttled, throttled, seconds * 1s)
-    :set_limit(quota, period) => {
-      group.set_limit(if quota == 0 { unlimited } else { limit_of(quota * 1s, (period + 1) * 1s) })
-    }
-    :reset => group.reset_counters()
-    :delete => group.delete()
-    :recreate => group.recreate()
-    :spoil_limit => Fs.write_file("{group.path}/cpu.max", "oops")
-    :remove_limit => _ = Fs.files.swap_remove("{group.path}/cpu.max")
-    :set_listable(is_listable) => {
-      file_details.chmod(place.path(), if is_listable { 0o755 } else { 0o311 })
-    }
-  }
 }
 
 // The numbers here are small, so floats are exact enough to tell them apart.
@@ -138,7 +108,7 @@ fn create_groups() -> List<FakeGroup> {
   groups
 }
 
-type Round = List<(Place, Action)> where it.size <= 8
+type Round = List<(Place, Event)> where it.size <= 8
 type Rounds = List<Round> where it.size <= 8
 type SmallWindow = Int where 1 <= it <= 4
 
@@ -147,7 +117,7 @@ test "a watcher agrees with polling each group alone" (rounds: Rounds, window: S
   var groups = create_groups(), watcher = Watcher.new(window), known = Map<Place, Tracker>()
   expect poll(edit watcher) == expected_entries(edit known, window)
   for round in rounds {
-    for (place, action) in round { act(edit groups[Int(place)], place, action) }
+    for (place, event) in round { happen(edit groups[Int(place)], event) }
     expect poll(edit watcher) == expected_entries(edit known, window)
   }
 }
@@ -174,8 +144,8 @@ test "a long delta adds up the deltas since a baseline, and the window changes n
   set_time_limit(120s)
   var groups = create_groups(), watcher = Watcher.new(window), plain = Watcher.new()
   var since_baseline = Map<Text, List<cpustat.Delta>>()
-  for round in [List<(Place, Action)>()] + rounds {
-    for (place, action) in round { act(edit groups[Int(place)], place, action) }
+  for round in [List<(Place, Event)>()] + rounds {
+    for (place, event) in round { happen(edit groups[Int(place)], event) }
     entries = poll(edit watcher)
     expect entries.map(without_long_delta) == poll(edit plain).map(without_long_delta)
     for entry in entries {
