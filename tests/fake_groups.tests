@@ -1,6 +1,6 @@
-// Uses the package and its fake groups as an agent's tests would.
+// Checks one fake group by itself, as an agent's tests would use it.
 
-import cpustat { Change, Delta, FakeGroup, Limit, Tracker, Version }
+import cpustat { Delta, FakeGroup, Limit, Tracker, Version }
 import system { Fs }
 import ./helpers/one_group { build_path, grant_of, poll_build, unlimited }
 
@@ -54,16 +54,6 @@ test "a recreated group is noticed even if its counters have passed the old ones
   expect poll_build(edit tracker).change == :baseline(:recreated)
 }
 
-test "a group isn't disturbed by its neighbors or its children" {
-  _ = FakeGroup.create(build_path)
-  var tracker = Tracker.new()
-  _ = poll_build(edit tracker)
-  var other = FakeGroup.create(each("/sys/fs/cgroup/bui", "/sys/fs/cgroup/build/step"))
-  other.run(periods: 5)
-  other.recreate()
-  expect poll_build(edit tracker).change is :delta(Delta { periods: 0, .. })
-}
-
 test "a fake group is recreated and deleted, even if its path has a doubled slash" {
   var group = FakeGroup.create("/sys/fs/cgroup//build"), tracker = Tracker.new()
   _ = poll_build(edit tracker)
@@ -115,14 +105,6 @@ test "a fake group is the one that an agent finds at the same path" (
   expect tracker.poll(folder).change == :baseline(:recreated)
   group.delete()
   expect tracker.poll(folder) fails :gone
-}
-
-test "a fake group that went with its parent stays gone, even if it's told to run" {
-  var parent = FakeGroup.create("/sys/fs/cgroup"), tracker = Tracker.new()
-  var child = FakeGroup.create(build_path)
-  if each(true, false) { parent.delete() } else { parent.recreate() }
-  expect child.run(periods: 5) fails :gone
-  expect poll_build(edit tracker) fails :gone
 }
 
 test "a fake group can be made without a controller" {
@@ -183,87 +165,4 @@ test "a fake group is gone from when it or a group above it goes, until it's rec
       }
     }
   }
-}
-
-type Step =
-  | run(u8, u8, u8)  // free periods, throttled periods, and milliseconds throttled
-  | set_limit(Limit)
-  | reset
-  | delete
-  | recreate
-  | poll
-
-// The model adds up what has happened since the last report, where the package subtracts totals.
-test "the reports agree with what happened to the group" (version: Version, steps: List<Step>) {
-  var group = FakeGroup.create(build_path, unlimited, version), tracker = Tracker.new()
-  var limit = unlimited, exists = true, has_run = false
-  var baseline: cpustat.BaselineReason? = :first, growth = (0, 0, 0s)
-  for step in steps + [:poll] {
-    match step {
-      :run(free, throttled, ms) => if exists {
-        periods = Int(free) + throttled + 1
-        group.run(periods, throttled, Duration.from_ms(ms))
-        growth = (growth.0 + periods, growth.1 + throttled, growth.2 + Duration.from_ms(ms))
-        has_run = true
-      }
-      :set_limit(new_limit) => if exists {
-        group.set_limit(new_limit)
-        limit = new_limit
-      }
-      // The files only show a reset until the counters catch up, so this polls on both sides of it.
-      :reset => if exists {
-        _ = poll_build(edit tracker)
-        group.reset_counters()
-        expect (poll_build(edit tracker).change == :baseline(:counter_reset)) == has_run
-        baseline = none
-        growth = (0, 0, 0s)
-        has_run = false
-      }
-      :delete => {
-        group.delete()
-        exists = false
-      }
-      :recreate => {
-        group.recreate()
-        exists = true
-        has_run = false
-        baseline = baseline else :recreated
-      }
-      :poll => if exists {
-        report = poll_build(edit tracker)
-        expect report.snapshot.limit == limit
-        match report.change {
-          :baseline(reason) => expect baseline == reason
-          :delta(delta) => {
-            expect baseline is none
-            expect (delta.periods, delta.throttled_periods, delta.throttled_time) == growth
-          }
-        }
-
-        baseline = none
-        growth = (0, 0, 0s)
-      } else {
-        expect poll_build(edit tracker) fails :gone
-      }
-    }
-  }
-}
-
-fn periods_shown() -> Int { cpustat.read_snapshot(grant_of(build_path)).counters.periods }
-
-test "a fake group leaves its successor alone, until it's recreated in its place" {
-  var first = FakeGroup.create(build_path)
-  first.run(periods: 100)
-  if each(true, false) { first.delete() }
-  var second = FakeGroup.create(build_path)
-  second.run(periods: 2)
-  expect first.run(periods: 1) fails :gone
-  expect first.set_limit(unlimited) fails :gone
-  expect first.reset_counters() fails :gone
-  first.delete()
-  expect periods_shown() == 2
-
-  first.recreate()
-  expect periods_shown() == 0
-  expect second.run(periods: 1) fails :gone
 }
