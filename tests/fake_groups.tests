@@ -115,54 +115,3 @@ test "a fake group can be made without a controller" {
   group.run(periods: 5)
   expect poll_build(edit tracker) fails :no_controller
 }
-
-type Level = Int where 0 <= it <= 2
-type Action = run | set_limit | reset | delete | recreate
-
-fn act(edit group: FakeGroup, action: Action) {
-  match action {
-    :run => group.run(periods: 1)
-    :set_limit => group.set_limit(unlimited)
-    :reset => group.reset_counters()
-    :delete => group.delete()
-    :recreate => group.recreate()
-  }
-}
-
-// The model has the periods that each group has run, or none while it's gone.
-test "a fake group is gone from when it or a group above it goes, until it's recreated" (
-  steps: List<(Level, Action)>,
-) {
-  paths = ["/jobs", "/jobs/build", "/jobs/build/step"]
-  var groups = List<FakeGroup>(), model: List<Int?> = [0, 0, 0], folder_count = 3
-  for path in paths { groups.push(FakeGroup.create(path)) }
-  for (level, action) in steps {
-    if action is :delete | :recreate {
-      act(edit groups[level], action)
-      for below in level..3 { model[below] = none }
-      folder_count = min(folder_count, level)
-      if action == :recreate {
-        model[level] = 0
-        folder_count = level + 1
-      }
-    } else if model[level] is some(periods) {
-      act(edit groups[level], action)
-      if action == :run { model[level] = periods + 1 }
-      if action == :reset { model[level] = 0 }
-    } else {
-      expect act(edit groups[level], action) fails :gone
-    }
-
-    for at, path in paths {
-      folder = grant_of(path)
-      if model[at] is some(periods) {
-        expect cpustat.read_snapshot(folder).counters.periods == periods
-      } else if at >= folder_count {
-        expect cpustat.read_snapshot(folder) fails :gone
-      } else {
-        // A group that's recreated below a deleted one gets plain folders above it.
-        expect cpustat.read_snapshot(folder) fails :no_controller
-      }
-    }
-  }
-}

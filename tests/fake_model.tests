@@ -1,4 +1,4 @@
-// Checks the polls of fake groups against a model of the kernel's, which never looks at the disk.
+// Does generated steps to fake groups, and to a model of the kernel's that never looks at the disk.
 
 import cpustat { Entry, FakeGroup, Version, Watcher }
 import ./helpers/one_group { grant_of, limit_of }
@@ -18,12 +18,15 @@ table Place | label: Str | above: [Str] {
   ef        | "e/f"      | [".", "e"]
 }
 
-// The fake disk treats each of these in its own way.
+// The fake disk treats each of the first three in its own way.
 table Top | path: Str {
   sys     | "/sys/fs/cgroup"
   tmp     | "/tmp/tree"
   here    | "tree"
+  root    | "/jobs"
 }
+
+fn Place.path_in(self, top: Top) -> Text { "{top.path}/{@label}" }
 
 // No two groups have the same id, even at one path.
 type Group { id: Int, quota: cpustat.PositiveTime, periods: Int = 0 }
@@ -85,7 +88,7 @@ fn describe(entry: Entry) -> Text {
 type Handle { fake: FakeGroup, id: Int, quota: cpustat.PositiveTime = 50ms }
 
 fn create(edit kernel: Kernel, top: Top, place: Place, version: Version) -> Handle {
-  fake = FakeGroup.create("{top.path}/{place.label}", limit_of(50ms), version)
+  fake = FakeGroup.create(place.path_in(top), limit_of(50ms), version)
   Handle { fake, id: kernel.create(place, 50ms) }
 }
 
@@ -157,6 +160,32 @@ test "fake groups give the polls that real ones would, whatever is done in whate
       :poll => {
         entries = watcher.poll(grant_of(top.path))
         expect entries.sorted_by(entry => entry.name[..]).map(describe) == kernel.poll(edit known)
+      }
+    }
+  }
+}
+
+type Level = Int where 0 <= it <= 2
+
+// The test above lets changes pile up between polls. This one reads every group after each step,
+// and has so few that most steps meet what an earlier one left.
+test "a fake group is gone from when it or a group above it goes, until it's recreated" (
+  top: Top,
+  steps: List<(Level, Action)>,
+) {
+  places = [Place.top, :a, :ab]
+  var kernel = Kernel {}, handles = List<Handle>()
+  for place in places { handles.push(create(edit kernel, top, place, :v2)) }
+  for (level, action) in steps {
+    act(edit handles[level], edit kernel, places[level], action)
+    for place in places {
+      folder = grant_of(place.path_in(top))
+      if kernel.groups.get(place.label) is some(group) {
+        expect cpustat.read_snapshot(folder).counters.periods == group.periods
+      } else if kernel.folders.has(place.label) {
+        expect cpustat.read_snapshot(folder) fails :no_controller
+      } else {
+        expect cpustat.read_snapshot(folder) fails :gone
       }
     }
   }
