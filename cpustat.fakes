@@ -194,9 +194,9 @@ fn renew_identity(path: Str) {
   Fs.mount(path)
 }
 
-// Asking the disk for a folder's identity would be a call that a test sees, or makes fail. So this
-// file has the path of each group that's been created, in order. It's outside every group, so it
-// outlasts them, and no poll sees it.
+// This file has the path of each group that's been created, in order. It's outside every group, so
+// it outlasts them, and no poll sees it. Asking the disk for a folder's identity instead would be a
+// call that a test sees or makes fail, and one more file in each group slows a large test.
 const creation_log = "/.fake_groups"
 
 // Where one creation's entry in the log ends.

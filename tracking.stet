@@ -36,6 +36,7 @@ pub fn Tracker.new(window: Window = 1) -> Tracker uses nothing {
 
 // Reads the group, and reports what has changed since the last poll that succeeded.
 pub fn Tracker.poll(edit self, folder: grants.Readable) -> Report fails ReadError uses files.read {
+  // These only say that it's `poll_folder`, on the granted folder itself.
   claim never uses files except [Tracker.poll_folder]
   claim before Tracker.poll_folder(tracker, group) {
     tracker == old self and identical(group.grant, folder) and group.name == "."
