@@ -32,15 +32,10 @@ fn Growth.raises_alert(self, window: Window?) -> Bool {
   @polls == window and @delta.throttle_ratio() >= alert_ratio
 }
 
-// Returns the report's delta, if it has one, and then its long delta if a window was asked for.
-fn growths_in(report: cpustat.Report, window: Window?) -> List<Growth> {
-  :delta(delta) = report.change else return []
-  var growths: List<Growth> = [Growth { delta }]
-  if window is not none and report.long_delta is some(long) {
-    growths.push(Growth { delta: long.delta, polls: long.polls })
-  }
-
-  growths
+// Returns the report's long delta, if it has one and a window was asked for.
+fn long_growth(report: cpustat.Report, window: Window?) -> Growth? {
+  if window is none { return none }
+  report.long_delta.map(long => Growth { delta: long.delta, polls: long.polls })
 }
 
 // What's remembered about one of the folders from poll to poll.
@@ -51,11 +46,14 @@ fn Monitor.new(options: Options) -> Monitor {
   if options.tree { :tree(Watcher.new(window)) } else { :group(Tracker.new(window)) }
 }
 
-// Returns the lines for one poll of the folder.
-fn Monitor.poll(edit self, folder: cli.File, options: Options) -> List<Text> {
+fn Monitor.print_poll(edit self, folder: cli.File, options: Options) {
   match edit self {
-    :group(tracker) => ["{folder}: {status(edit tracker, folder.path(), options.window)}"]
-    :tree(watcher) => tree_status(edit watcher, folder.path(), options.entries, options.window)
+    :group(tracker) =>
+      Console.print("{folder}: {status(edit tracker, folder.path(), options.window)}")
+    :tree(watcher) => {
+      lines = tree_status(edit watcher, folder.path(), options.entries, options.window)
+      for line in lines { Console.print(line) }
+    }
   }
 }
 
@@ -82,7 +80,8 @@ fn tree_status(
 fn needs_attention(entry: cpustat.Entry, window: Window?) -> Bool {
   if entry.listing_error is not none { return true }
   :report(report) = entry.outcome else return false
-  growths_in(report, window).any(growth => growth.raises_alert(window))
+  (report.change is :delta(delta) and Growth { delta }.raises_alert(window))
+    or (long_growth(report, window) is some(long) and long.raises_alert(window))
 }
 
 fn describe_entry(entry: cpustat.Entry, window: Window?) -> Text {
@@ -112,10 +111,12 @@ fn describe_report(report: cpustat.Report, window: Window?) -> Text {
   quota = report.snapshot.limit.processors().map(share => "{share.to_fixed(2)} processors")
   change = match report.change {
     :baseline(reason) => "new baseline ({reason.name})"
-    :delta(_) => growths_in(report, window).map(growth => describe(growth, window)).join("; ")
+    :delta(delta) => describe(Growth { delta }, window)
   }
 
-  "{quota else "unlimited"}, {change}"
+  var text = "{quota else "unlimited"}, {change}"
+  if long_growth(report, window) is some(long) { text.add("; {describe(long, window)}") }
+  text
 }
 
 fn describe(growth: Growth, window: Window?) -> Text {
@@ -130,9 +131,7 @@ fn main() -> u8 {
   var monitors = options.folders.map(_ => Monitor.new(options))
   for poll in 0..options.polls {
     if poll > 0 and tasks.sleep(options.interval) is not :woke { break }
-    for index, folder in options.folders {
-      for line in monitors[index].poll(folder, options) { Console.print(line) }
-    }
+    for index, folder in options.folders { monitors[index].print_poll(folder, options) }
   }
 
   0
